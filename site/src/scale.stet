@@ -1,0 +1,26 @@
+// Turns steps into pitches, and says which pitches clash. A pitch is in semitones, and 60 is
+// middle C.
+
+pub const semitones_per_octave = 12
+
+// These are the major, Dorian, natural minor and major pentatonic scales. The last has wider steps,
+// so it starts lower, to keep the sopranos in range.
+pub table Scale | label: Str | home: Int | semitones: [Int] {
+  bright        | "Bright"   | 51        | [0, 2, 4, 5, 7, 9, 11]
+  ancient       | "Ancient"  | 50        | [0, 2, 3, 5, 7, 9, 10]
+  solemn        | "Solemn"   | 50        | [0, 2, 3, 5, 7, 8, 10]
+  open          | "Open"     | 48        | [0, 2, 4, 7, 9]
+}
+
+pub fn Scale.steps_per_octave(self) -> Int { @semitones.size }
+
+// The scale goes on through the octaves in both directions.
+pub fn Scale.pitch(self, step: Int) -> Int {
+  octave = step.floor_div(@steps_per_octave())
+  @home + octave * semitones_per_octave + @semitones[step.floor_mod(@steps_per_octave())]
+}
+
+// Two pitches clash if they're a second, a seventh or a tritone apart, in whatever octaves.
+pub fn is_clash(a: Int, b: Int) -> Bool {
+  (a - b).floor_mod(semitones_per_octave) is 1 | 2 | 6 | 10 | 11
+}
