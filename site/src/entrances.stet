@@ -14,6 +14,27 @@ pub data Entrance { delay: Delay, shift: Shift }
 pub data Tune { melody: Melody, scale: Scale }
 pub data Trial { entrance: Entrance, clashes: Int }
 
+fn all_entrances() -> List<Entrance> {
+  claim every entrance: Entrance { result.has(entrance) }
+
+  var entrances = List<Entrance>()
+  for delay in 0..beats_per_lap {
+    invariant every it: Entrance {
+      if it.delay < delay { entrances.has(it) }
+    }
+
+    for shift in -widest_shift..widest_shift + 1 {
+      invariant every it: Entrance {
+        if (it.delay, it.shift) < (delay, shift) { entrances.has(it) }
+      }
+
+      entrances.push(Entrance { delay, shift })
+    }
+  }
+
+  entrances
+}
+
 // A shift of over half an octave would only repeat a smaller one, in the next octave.
 pub fn allows_shift(scale: Scale, shift: Shift) -> Bool {
   2 * shift.abs() < scale.steps_per_octave()
@@ -72,12 +93,16 @@ pub fn Tune.rank_entrances(self, singing: [Entrance]) -> List<Trial> {
   }
 
   var trials = List<Trial>()
-  for delay in 0..beats_per_lap {
-    for shift in -widest_shift..widest_shift + 1 {
-      entrance = Entrance { delay, shift }
-      if @is_available(entrance, singing) {
-        trials.push(Trial { entrance, clashes: @count_clashes(entrance, singing) })
+  entrances = all_entrances()
+  for at, entrance in entrances {
+    invariant every tried in entrances[..at] {
+      if @is_available(tried, singing) {
+        any trial in trials { trial.entrance == tried }
       }
+    }
+
+    if @is_available(entrance, singing) {
+      trials.push(Trial { entrance, clashes: @count_clashes(entrance, singing) })
     }
   }
 
