@@ -11,7 +11,7 @@ test "a copy is late by whole beats, and runs on past the top of the dome" {
 
 // The lead sings do, re, mi and fa, for a beat each.
 test "clashes are counted by the tick, and rests clash with nothing" {
-  tune = tune_of("00112233")
+  tune = tune_of("33445566")
 
   // Do meets re, re meets mi and mi meets fa.
   expect tune.count_clashes(Entrance { delay: 1, shift: 0 }, [lead]) == 6
@@ -26,7 +26,7 @@ test "clashes are counted by the tick, and rests clash with nothing" {
 
 test "a clash with each of two choirs counts twice" {
   singing = [lead, Entrance { delay: 2, shift: 0 }]
-  expect tune_of("00112233").count_clashes(Entrance { delay: 1, shift: 0 }, singing) == 12
+  expect tune_of("33445566").count_clashes(Entrance { delay: 1, shift: 0 }, singing) == 12
 }
 
 test "every free beat is tried with every shift that the scale allows" {

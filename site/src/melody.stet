@@ -8,7 +8,7 @@ pub const ticks_per_lap = beats_per_lap * ticks_per_beat
 
 pub const top_step = 8
 
-// A note's height, in steps of the scale above its home note.
+// A note's height, in steps of the scale.
 pub type Step = Int where 0 <= it <= top_step
 
 // One tick of the lap, counted clockwise from the top of the dome.

@@ -1,7 +1,7 @@
-expect [-3, -1, 0, 2, 7, 11].map(step => Scale.bright.pitch(step)) == [46, 50, 51, 55, 63, 70]
-expect [-2, 0, 3, 5, 10].map(step => Scale.open.pitch(step)) == [43, 48, 55, 60, 72]
-expect [2, 5].map(step => Scale.ancient.pitch(step)) == [53, 59]
-expect [2, 5].map(step => Scale.solemn.pitch(step)) == [53, 58]
+expect [-3, 0, 2, 3, 5, 11].map(step => Scale.bright.pitch(step)) == [46, 51, 55, 56, 60, 70]
+expect [-2, 0, 3, 5, 10].map(step => Scale.open.pitch(step)) == [44, 48, 56, 60, 72]
+expect [5, 8].map(step => Scale.ancient.pitch(step)) == [58, 64]
+expect [5, 8].map(step => Scale.solemn.pitch(step)) == [58, 63]
 
 test "a higher step is a higher pitch" (scale: Scale, step: i8) {
   expect scale.pitch(step) < scale.pitch(Int(step) + 1)
