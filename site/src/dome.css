@@ -1,0 +1,14 @@
+.dome {
+  position: relative;
+  aspect-ratio: 1;
+  container-type: inline-size;
+  border-radius: 50%;
+  box-shadow: 0 0 7rem #3a48a655;
+  user-select: none;
+  -webkit-user-select: none;
+}
+
+.dome :global(.layer) { position: absolute; inset: 0; width: 100%; height: 100%; border-radius: 50% }
+
+/* Whatever moves has a layer to itself, so that the ceiling isn't painted again for each frame. */
+.moving { pointer-events: none; will-change: transform }

@@ -1,0 +1,9 @@
+.line { transition: rotate 0.7s ease-in-out, opacity 0.5s }
+path { fill: none; stroke: var(--tone); stroke-linecap: round }
+.thread { stroke-width: 1.5; opacity: 0.6 }
+.notes { stroke-width: 3.5 }
+.choir-0 .thread { stroke-width: 4; opacity: 1 }
+.choir-0 .notes { stroke-width: 10 }
+.line.choir-0 { filter: drop-shadow(0 0 7px #ffc94d99) }
+.entrance circle { fill: var(--tone) }
+.entrance text { fill: var(--night); font: 700 12px var(--font-heading); text-anchor: middle }
