@@ -4,6 +4,8 @@
 
 :root {
   --night: #0a0b18;
+  --panel: #151830;
+  --edge: #292e52;
   --gold: #ffd87a;
   --old-gold: #8f7440;
   --parchment: #efe6d2;

@@ -1,3 +1,4 @@
+import ./controls { Controls }
 import ./dome { Dome }
 
 view Page() {
@@ -9,5 +10,6 @@ view Page() {
       </p>
     </header>
     <div class="stage"><Dome/></div>
+    <Controls/>
   </main>
 }

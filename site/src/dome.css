@@ -12,3 +12,9 @@
 
 /* Whatever moves has a layer to itself, so that the ceiling isn't painted again for each frame. */
 .moving { pointer-events: none; will-change: transform }
+
+#ceiling { cursor: crosshair; touch-action: none }
+#ceiling:not(:focus-visible) { outline: none }
+.copies { transition: opacity 0.3s }
+.copies.behind { opacity: 0.35 }
+.ink { fill: none; stroke: white; stroke-width: 2.5; stroke-linecap: round; stroke-linejoin: round; opacity: 0.7 }

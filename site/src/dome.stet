@@ -1,26 +1,73 @@
 // The dome, seen from below.
 import ./gallery { Gallery }
+import ./geometry { Point, dome_radius, sky_radius }
 import ./lines { Line }
-import ./round { choir_count }
+import ./round { choir_count, lead }
 import ./studio
 import ./vault { Vault }
 
 pub view Dome() {
   <div class="dome">
     <Vault/>
-    <svg
-      id="ceiling"
-      class="layer"
-      viewBox="-500 -500 1000 1000"
-      role="img"
-      aria-label="The ceiling"
-    >
-      for choir in reverse 0..choir_count {
-        <Line melody={studio.tune.melody} choir={choir} entrance={studio.round.entrances[choir]}/>
-      }
-    </svg>
+    <Ceiling/>
     <svg class="layer moving" viewBox="-500 -500 1000 1000" aria-hidden="true">
       for choir in 0..choir_count { <Gallery choir={choir}/> }
     </svg>
   </div>
+}
+
+// The event gives pixels from a corner, and the dome may be drawn at any size.
+fn point_of(event: PointerEvent) -> Point {
+  scale = 2.0 * dome_radius / event.width
+  Point { x: event.x * scale - dome_radius, y: event.y * scale - dome_radius }
+}
+
+// The layer that's drawn on.
+view Ceiling() {
+  var pointer_id = 0
+
+  fn press(event: PointerEvent) {
+    point = point_of(event)
+    if event.button != 0 or studio.stroke is not none or point.radius() > sky_radius { return }
+    @pointer_id = event.id
+    studio.begin_stroke(point)
+  }
+
+  fn is_drawing(event: PointerEvent) -> Bool {
+    studio.stroke is not none and event.id == @pointer_id
+  }
+
+  <svg
+    id="ceiling"
+    class="layer"
+    viewBox="-500 -500 1000 1000"
+    role="img"
+    aria-label="The ceiling"
+    tabindex="0"
+    on.pointerdown={press(event)}
+    on.pointermove={if is_drawing(event) { studio.continue_stroke(point_of(event)) }}
+    on.pointerup={if is_drawing(event) { studio.finish_stroke() }}
+    on.pointercancel={if is_drawing(event) { studio.cancel_stroke() }}
+    on.keydown.escape={studio.cancel_stroke()}
+  >
+    <g class="copies" class.behind={studio.stroke is not none}>
+      if not studio.tune.melody.is_silent() {
+        for choir in reverse 1..choir_count {
+          <Line melody={studio.tune.melody} choir={choir} entrance={studio.round.entrances[choir]}/>
+        }
+      }
+    </g>
+    <Line melody={studio.stroke?.melody else studio.tune.melody} choir={0} entrance={lead}/>
+    if studio.stroke is some(stroke) {
+      <polyline class="ink" points={stroke.ink.map(point => "{point.x},{point.y}").join(" ")}/>
+    }
+  </svg>
+}
+
+// A button that's let go in another window may never be reported.
+task abandon_stroke {
+  loop {
+    await Window.wait_for(["blur"])
+    studio.cancel_stroke()
+  }
 }

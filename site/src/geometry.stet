@@ -1,9 +1,10 @@
 // Where things are on the ceiling. Time runs clockwise from the top, and pitch rises outward from
 // the middle, which is the origin.
 import math { tau }
-import ./melody { Melody, Note, ticks_per_lap, top_step }
+import ./melody { Melody, Note, Place, place_of, ticks_per_lap, top_step }
 
 pub const dome_radius = 500.0
+pub const sky_radius = 394.0
 pub const oculus_radius = 72.0
 
 const lowest_ring = 132.0
@@ -25,6 +26,15 @@ pub fn point_at(ticks: F64, radius: F64) -> Point {
   angle = tau * ticks / F64(ticks_per_lap)
   Point { x: radius * angle.sin(), y: -radius * angle.cos() }
 }
+
+pub fn Point.radius(self) -> F64 { @x.hypot(@y) }
+
+pub fn Point.place(self) -> Place {
+  place_of((@x.atan2(-@y) / tau * F64(ticks_per_lap)).floor().to_int_clamped())
+}
+
+// How many steps a point is outside the lowest ring.
+pub fn Point.height(self) -> F64 { (@radius() - lowest_ring) / ring_spacing }
 
 fn coordinates(ticks: F64, radius: F64) -> Text {
   point = point_at(ticks, radius)

@@ -1,6 +1,6 @@
 // The painted ceiling, which is also the staff: it has a ring for each step and a rib for each
 // beat.
-import ./geometry { degrees_of, oculus_radius, radius_of }
+import ./geometry { degrees_of, oculus_radius, radius_of, sky_radius }
 import ./melody { beats_per_lap, ticks_per_beat, top_step }
 import ./scale { home_step }
 
@@ -17,13 +17,13 @@ pub view Vault() {
     <circle class="cornice" r="498"/>
     <circle class="drum" r="478"/>
     <circle class="cornice" r="412"/>
-    <circle class="sky" r="394" fill="url(#lapis)"/>
+    <circle class="sky" r={sky_radius} fill="url(#lapis)"/>
     for step in 0..=top_step {
       <circle class="ring" class.home={step == home_step} r={radius_of(F64(step))}/>
     }
     for beat in 0..beats_per_lap {
       <g transform="rotate({degrees_of(F64(beat * ticks_per_beat))})">
-        <line class="rib" class.first={beat == 0} y1={-oculus_radius} y2="-394"/>
+        <line class="rib" class.first={beat == 0} y1={-oculus_radius} y2={-sky_radius}/>
         <circle class="stud" cy="-403" r="3"/>
         <Stars/>
       </g>

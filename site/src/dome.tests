@@ -1,0 +1,60 @@
+import test_tabs { BrowserTab, css, open_tab }
+import ./page_helpers { draw, point_to, shows_line }
+
+with test_tabs
+
+fn open_blank_ceiling() -> BrowserTab {
+  tab = open_tab("/")
+  tab.click("Clear")
+  tab
+}
+
+test "a stroke becomes notes, the eraser makes rests, and each can be undone" {
+  tab = open_blank_ceiling()
+  draw(tab, [(0, 1), (4, 5), (7, 2)])
+  expect shows_line(tab, "12345432")
+  tab.click("Erase")
+  draw(tab, [(2, 8), (3, 8)])
+  expect shows_line(tab, "12--5432")
+
+  // Erasing nothing isn't a step to undo.
+  draw(tab, [(20, 4)])
+  tab.click("Undo")
+  expect shows_line(tab, "12345432")
+  tab.click("Undo")
+  expect shows_line(tab, "")
+  tab.click("Redo")
+  expect shows_line(tab, "12345432")
+}
+
+test "Escape abandons a stroke" {
+  tab = open_blank_ceiling()
+  point_to(tab, 0, 4)
+  tab.pointer_down()
+  point_to(tab, 2, 4)
+  expect shows_line(tab, "444")
+  tab.press("escape")
+  point_to(tab, 5, 4)
+  tab.pointer_up()
+  expect shows_line(tab, "")
+}
+
+test "a press on the singers draws nothing" {
+  tab = open_blank_ceiling()
+  draw(tab, [(3, 17), (5, 4)])
+  expect shows_line(tab, "")
+}
+
+// The ring of step 4 has a radius of 240.
+test "a second finger neither draws nor ends the stroke, and an interruption abandons it" {
+  tab = open_blank_ceiling()
+  ceiling = css("#ceiling")
+  tab.finger_down(ceiling, 20.0, -239.0)
+  tab.finger_down(ceiling, -300.0, 10.0, finger: 2)
+  tab.finger_move(ceiling, -200.0, 200.0, finger: 2)
+  tab.finger_up(finger: 2)
+  tab.finger_move(ceiling, 70.0, -230.0)
+  expect shows_line(tab, "44")
+  tab.cancel_touch()
+  expect shows_line(tab, "")
+}

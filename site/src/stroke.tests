@@ -1,0 +1,38 @@
+import ./geometry { point_at, radius_of }
+import ./helpers { tune_of }
+
+// Each point is a number of ticks from the top, and a height in steps.
+fn drawn(points: [(F64, F64)], over: Str = "", tool: Tool = :pen) -> Text {
+  path = points.map(((ticks, height)) => point_at(ticks, radius_of(height)))
+  var stroke = Stroke(tune_of(over).melody, tool, path[0])
+  for point in path[1..] { stroke.move_to(point) }
+  stroke.melody.spelling()
+}
+
+test "a quick stroke fills in the places that it skips, in either direction" {
+  expect drawn([(0.5, 0.0), (8.5, 8.0)]) == "012345678-----------------------"
+  expect drawn([(8.5, 8.0), (0.5, 0.0)]) == "012345678-----------------------"
+}
+
+test "a stroke crosses the top the short way" {
+  expect drawn([(30.5, 2.0), (1.5, 5.0)]) == "45----------------------------23"
+}
+
+test "a stroke changes only what it passes over" {
+  expect drawn([(2.5, 6.0), (3.5, 6.0)], over: "111111") == "116611--------------------------"
+  expect drawn([(2.5, 6.0), (3.5, 6.0)], over: "111111", tool: :eraser)
+    == "11--11--------------------------"
+}
+
+test "a wobble stays on its note" {
+  expect drawn([(0.5, 3.4), (1.5, 3.6), (2.5, 3.4), (3.5, 3.8)])
+    == "3334----------------------------"
+}
+
+test "beyond the rings, a stroke keeps to the nearest one" {
+  expect drawn([(0.5, -3.0), (1.5, 40.0)]) == "08------------------------------"
+}
+
+test "the pen lifts as it crosses the middle" {
+  expect drawn([(0.5, 0.0), (8.5, -10.0), (16.5, 1.0)]) == "0---------------1---------------"
+}
