@@ -1,5 +1,4 @@
-import ./entrances { Shift, allows_shift }
-import ./melody { Step }
+import ./entrances { allows_shift }
 import ./scale { Scale }
 import ./sound_helpers { loudness, strength_at }
 

@@ -1,0 +1,90 @@
+// Forty singers in a hall. This runs on the browser's audio thread.
+import math { tau, pi }
+import random
+import ./hall { Hall }
+import ./performance { ChoirCount }
+import ./round { choir_count }
+import ./singer { Singer }
+import ./voices { Chord, Voice, choir_of, part_of, voice_count }
+import ./volume { Limiter, Stereo, voice_power }
+import ./vowels { Waves, samples_in }
+
+// What to sing for one tick, and how long that lasts.
+pub data Cue { chord: Chord, choirs: ChoirCount, seconds: F64 }
+
+// The page's timers are uneven, so the singers stay a little behind them and keep their own time.
+const usual_lag = samples_in(0.06)
+const longest_lag = samples_in(0.15)
+
+data Seat { singer: Singer, balance: Stereo }
+
+pub type Synth {
+  waves: Waves,
+  seats: List<Seat>,
+  hall: Hall,
+  limiter: Limiter,
+  next_cue: Cue? = none,
+  samples_left_in_cue: Int = 0,
+}
+
+// A choir is heard from the side of the dome where it's drawn.
+fn balance_of(voice: Voice) -> Stereo {
+  gallery = -(tau * F64(choir_of(voice)) / F64(choir_count)).sin()
+  position = 0.7 * gallery + [-0.25, 0.25, 0.15, -0.15, 0.0][Int(part_of(voice))]
+  angle = (position + 1.0) * pi / 4.0
+  Stereo { left: angle.cos(), right: angle.sin() }
+}
+
+pub fn Synth.new() -> Synth {
+  var rng = random.new(40), seats = List<Seat>()
+  for voice in 0..voice_count {
+    seats.push(Seat { singer: Singer(edit rng), balance: balance_of(voice) })
+  }
+
+  Synth { waves: Waves(), seats, hall: Hall(), limiter: Limiter() }
+}
+
+// A cue begins just as the last one ends, unless it comes too late for that, or far too early.
+pub fn Synth.schedule(edit self, cue: Cue) {
+  if not (0 < @samples_left_in_cue <= longest_lag) { @samples_left_in_cue = usual_lag }
+  @next_cue = cue
+}
+
+fn Synth.begin(edit self, cue: Cue) {
+  @samples_left_in_cue = samples_in(cue.seconds)
+  level = voice_power(cue.choirs).sqrt()
+  for voice, edit seat in @seats {
+    if cue.chord[voice] is some(tone) { seat.singer.sing(tone, level) } else { seat.singer.rest() }
+  }
+}
+
+fn Synth.mix(edit self) -> Stereo {
+  if @samples_left_in_cue == 0 and @next_cue.take() is some(cue) { @begin(cue) }
+  if @samples_left_in_cue > 0 { @samples_left_in_cue -= 1 }
+
+  var left = 0.0, right = 0.0
+  for edit seat in @seats {
+    sample = seat.singer.next_sample(@waves)
+    left += sample * seat.balance.left
+    right += sample * seat.balance.right
+  }
+
+  @hall.resound(Stereo { left, right })
+}
+
+// Fills the block with left and right samples by turns.
+pub fn Synth.fill(edit self, edit block: [F32]) {
+  require block.size % 2 == 0
+
+  // Whatever is sung, and by however many, no sample overloads.
+  claim every sample in block { sample.abs() < 1.0 }
+
+  for frame in 0..block.size / 2 {
+    invariant every done in 0..2 * frame { block[done].abs() < 1.0 }
+
+    mixed = @mix()
+    sound = @limiter.limit(mixed)
+    block[2 * frame] = F32(sound.left)
+    block[2 * frame + 1] = F32(sound.right)
+  }
+}

@@ -1,0 +1,68 @@
+import ./entrances { Tune }
+import ./helpers { tune_of }
+import ./performance { Performance }
+import ./round { Round }
+import ./songbook { Song }
+import ./sound_helpers { loudness }
+import ./voices { Tone, silence }
+
+fn listen(edit synth: Synth, seconds: F64) -> List<F64> {
+  var block = List.filled(2 * samples_in(seconds), F32(0))
+  synth.fill(edit block)
+  block.map(sample => F64(sample))
+}
+
+fn solo(voice: Voice) -> Cue {
+  var chord = silence
+  chord[voice] = Tone { pitch: 60, syllable: :al, starts_note: true }
+  Cue { chord, choirs: 8, seconds: 0.5 }
+}
+
+// The worst case is the last, where all forty hold one note.
+test "from five voices to forty, the choir can be heard and doesn't need the limiter" {
+  set_time_limit(120s)
+  round = Round(each(Song.evensong.tune(), Song.tallis.tune(), tune_of("5".repeat(32))))
+  var performance = Performance(round), synth = Synth(), full_ticks = 0
+  while full_ticks < 32 {
+    synth.schedule(Cue {
+      chord: performance.chord(),
+      choirs: performance.choirs_singing,
+      seconds: 0.3,
+    })
+
+    heard = listen(edit synth, 0.3)
+    expect 0.04 < loudness(heard) < 0.3
+    expect heard.all(sample => sample.abs() < 0.88)
+    if performance.choirs_singing == 8 { full_ticks += 1 }
+    performance.advance(round, 8)
+  }
+}
+
+test "a cue that comes a little early or late is still sung on time" {
+  arrival = each(0.45, 0.5, 0.55)
+  var synth = Synth()
+  synth.schedule(Cue { chord: silence, choirs: 1, seconds: 0.5 })
+  before = listen(edit synth, arrival)
+  synth.schedule(solo(0))
+  heard = before + listen(edit synth, 0.2)
+  expect heard.find_where(sample => sample != 0.0) == 2 * samples_in(0.56)
+}
+
+test "the third choir is heard on the left, and the seventh on the right" {
+  (voice, side) = each((14, 0), (34, 1))
+  var synth = Synth()
+  synth.schedule(solo(voice))
+  frames = listen(edit synth, 0.1).chunks(2).map(frame => (frame[side], frame[1 - side]))
+  expect loudness(frames.map(frame => frame.0)) > 3.0 * loudness(frames.map(frame => frame.1))
+}
+
+test "the hall rings on after the singers stop, and then is quiet" {
+  var synth = Synth()
+  synth.schedule(solo(0))
+  singing = loudness(listen(edit synth, 1.0))
+  synth.schedule(Cue { chord: silence, choirs: 8, seconds: 0.0 })
+  _ = listen(edit synth, 0.6)
+  expect loudness(listen(edit synth, 0.4)) > singing / 20.0
+  _ = listen(edit synth, 3.0)
+  expect loudness(listen(edit synth, 0.4)) < singing / 1000.0
+}
