@@ -7,3 +7,6 @@ button { flex: auto; padding-inline: 0.6rem; font-size: 0.8rem }
 fieldset > button, .segmented { background: var(--panel); border-color: var(--edge) }
 button:enabled:hover { background: var(--edge) }
 button[aria-pressed=true] { background: var(--edge); color: var(--gold) }
+label { display: grid; grid-template-columns: 3rem 1fr 1.6rem; align-items: center; width: 100%; font-size: 0.8rem }
+label input { width: 100%; min-width: 0; accent-color: var(--gold) }
+label span { text-align: end; font-variant-numeric: tabular-nums }

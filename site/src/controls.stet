@@ -1,5 +1,8 @@
 // The panel beside the dome.
 import icons { Icon }
+import ./conductor
+import ./entrances { Tune }
+import ./round { choir_count }
 import ./melody { Melody }
 import ./scale { Scale }
 import ./songbook { Song, improvise }
@@ -10,7 +13,19 @@ pub view Controls() {
     <Tools/>
     <Songs/>
     <Moods/>
+    <Singing/>
   </section>
+}
+
+// The eraser would be no use on a blank ceiling.
+fn clear() {
+  studio.set_melody(Melody {})
+  studio.choose_tool(:pen)
+}
+
+fn borrow(tune: Tune) {
+  studio.set_tune(tune)
+  conductor.sing_unless_paused()
 }
 
 view Tools() {
@@ -26,9 +41,7 @@ view Tools() {
     </div>
     <button disabled={not studio.can_undo} on.click={studio.undo_change()}>"Undo"</button>
     <button disabled={not studio.can_redo} on.click={studio.redo_change()}>"Redo"</button>
-    <button disabled={studio.tune.melody.is_silent()} on.click={studio.set_melody(Melody {})}>
-      "Clear"
-    </button>
+    <button disabled={studio.tune.melody.is_silent()} on.click={clear()}>"Clear"</button>
   </fieldset>
 }
 
@@ -36,11 +49,11 @@ view Songs() {
   <fieldset>
     <legend>"Or borrow one"</legend>
     for song in Song.all {
-      <button aria-pressed={studio.tune == song.tune()} on.click={studio.set_tune(song.tune())}>
+      <button aria-pressed={studio.tune == song.tune()} on.click={borrow(song.tune())}>
         {song.title}
       </button>
     }
-    <button on.click={studio.set_melody(improvise(Random.below(1 << 30)))}>
+    <button on.click={borrow(Tune { ..studio.tune, melody: improvise(Random.below(1 << 30)) })}>
       <Icon name={icons.sparkles}/>"Surprise me"
     </button>
   </fieldset>
@@ -56,5 +69,38 @@ view Moods() {
         </button>
       }
     </div>
+  </fieldset>
+}
+
+view Singing() {
+  <fieldset>
+    <legend>"The singing"</legend>
+    <label>
+      "Choirs"
+      <input
+        type="range"
+        aria-label="Choirs"
+        min="1"
+        max={choir_count}
+        value={conductor.choirs_wanted}
+        on.input={conductor.set_choirs(value)}
+      />
+      <span>"{conductor.choirs_wanted}"</span>
+    </label>
+    <label>
+      "Tempo"
+      <input
+        type="range"
+        aria-label="Tempo"
+        min={conductor.slowest}
+        max={conductor.fastest}
+        value={conductor.tempo}
+        on.input={conductor.set_tempo(value)}
+      />
+      <span>"{conductor.tempo}"</span>
+    </label>
+    <button disabled={conductor.performance is none} on.click={conductor.start_over()}>
+      <Icon name={icons.skip_back}/>"Start again from one choir"
+    </button>
   </fieldset>
 }

@@ -18,3 +18,26 @@
 .copies { transition: opacity 0.3s }
 .copies.behind { opacity: 0.35 }
 .ink { fill: none; stroke: white; stroke-width: 2.5; stroke-linecap: round; stroke-linejoin: round; opacity: 0.7 }
+
+.oculus {
+  position: absolute;
+  inset: 43%;
+  display: grid;
+  place-content: center;
+  justify-items: center;
+  gap: 0;
+  width: 14%;
+  height: 14%;
+  min-height: 0;
+  padding: 0;
+  border: 0;
+  border-radius: 50%;
+  background: radial-gradient(#fffdf4 25%, var(--gold));
+  box-shadow: 0 0 6cqw #ffe19a99;
+  color: #33230a;
+  font: italic max(0.75rem, 2.9cqw) / 1.1 var(--font-heading);
+  transition: box-shadow 0.3s;
+}
+
+.oculus:enabled:hover { box-shadow: 0 0 8cqw 1cqw #ffe19acc }
+.oculus :global(svg) { width: 4cqw; height: 4cqw; fill: currentColor }

@@ -1,4 +1,9 @@
 // The dome, seen from below.
+import icons { Icon }
+import ./conductor
+import ./caption { Caption }
+import ./voices { silence }
+import ./beam { Beam }
 import ./gallery { Gallery }
 import ./geometry { Point, dome_radius, sky_radius }
 import ./lines { Line }
@@ -7,13 +12,34 @@ import ./studio
 import ./vault { Vault }
 
 pub view Dome() {
+  live chord = if conductor.is_singing {
+    conductor.performance?.chord() else silence
+  } else {
+    silence
+  }
+
   <div class="dome">
     <Vault/>
     <Ceiling/>
     <svg class="layer moving" viewBox="-500 -500 1000 1000" aria-hidden="true">
-      for choir in 0..choir_count { <Gallery choir={choir}/> }
+      for choir in 0..choir_count { <Gallery choir={choir} chord={@chord}/> }
     </svg>
+    if conductor.performance is some(performance) {
+      <Beam
+        performance={performance}
+        is_moving={conductor.is_singing}
+        tick_seconds={conductor.tick_seconds}
+      />
+    }
+    <button class="oculus" disabled={studio.tune.melody.is_silent()} on.click={conductor.toggle()}>
+      if conductor.is_singing {
+        <Icon name={icons.pause}/> "Pause"
+      } else {
+        <Icon name={icons.play}/> "Sing"
+      }
+    </button>
   </div>
+  <Caption/>
 }
 
 // The event gives pixels from a corner, and the dome may be drawn at any size.
@@ -33,6 +59,11 @@ view Ceiling() {
     studio.begin_stroke(point)
   }
 
+  fn release() {
+    studio.finish_stroke()
+    conductor.sing_unless_paused()
+  }
+
   fn is_drawing(event: PointerEvent) -> Bool {
     studio.stroke is not none and event.id == @pointer_id
   }
@@ -46,7 +77,7 @@ view Ceiling() {
     tabindex="0"
     on.pointerdown={press(event)}
     on.pointermove={if is_drawing(event) { studio.continue_stroke(point_of(event)) }}
-    on.pointerup={if is_drawing(event) { studio.finish_stroke() }}
+    on.pointerup={if is_drawing(event) { release() }}
     on.pointercancel={if is_drawing(event) { studio.cancel_stroke() }}
     on.keydown.escape={studio.cancel_stroke()}
   >

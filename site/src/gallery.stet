@@ -1,24 +1,28 @@
 // The arcade around the foot of the dome, with a niche for each singer.
+import ./conductor
 import ./round { Choir, choir_count }
-import ./voices { voices_per_choir }
+import ./voices { Chord, Syllable, voices_per_choir }
 import ./words { numeral }
 
 const degrees_per_niche = 8
 
 // A choir is drawn upright at the bottom of the dome, and then turned to its own place.
-pub view Gallery(choir: Choir) {
-  <g class="gallery choir-{choir}" transform="rotate({choir * 360 / choir_count})">
+pub view Gallery(choir: Choir, chord: Chord) {
+  <g
+    class="gallery choir-{choir} {conductor.presence_of(choir).name}"
+    transform="rotate({choir * 360 / choir_count})"
+  >
     for seat in 0..voices_per_choir {
       <g transform="rotate({(voices_per_choir / 2 - seat) * degrees_per_niche}) translate(0 476)">
-        <Singer/>
+        <Singer syllable={chord[choir * voices_per_choir + seat]?.syllable}/>
       </g>
     }
     <text y="493">{numeral(choir)}</text>
   </g>
 }
 
-view Singer() {
-  <g class="singer">
+view Singer(syllable: Syllable?) {
+  <g class="singer" data-syllable={syllable?.name}>
     <path class="niche" d="M-27 0-25-33A25 25 0 0 1 25-33L27 0Z"/>
     <g class="figure">
       <circle class="halo" cy="-36" r="15"/>

@@ -7,3 +7,11 @@ path { fill: none; stroke: var(--tone); stroke-linecap: round }
 .line.choir-0 { filter: drop-shadow(0 0 7px #ffc94d99) }
 .entrance circle { fill: var(--tone) }
 .entrance text { fill: var(--night); font: 700 12px var(--font-heading); text-anchor: middle }
+
+.line.waiting, .line.absent:not(.choir-0) { opacity: 0 }
+.line.next { opacity: 0.55 }
+.next .thread { stroke-dasharray: 1 7; stroke-width: 2.5; opacity: 1 }
+.next .notes { opacity: 0 }
+.joined:not(.choir-0) .notes { animation: flare 3s ease-out }
+
+@keyframes flare { from { stroke: white; stroke-width: 11 } }

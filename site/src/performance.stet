@@ -1,5 +1,6 @@
 // A round that's being sung, one tick at a time.
-import ./melody { Place, place_of, ticks_per_beat, ticks_per_lap }
+import ./entrances { Entrance }
+import ./melody { Place, beats_per_lap, place_of, ticks_per_beat, ticks_per_lap }
 import ./round { Round, choir_count }
 import ./voices { Chord, choir_of, silence, tone_at, voice_count }
 
@@ -43,6 +44,19 @@ pub fn Performance.advance(edit self, latest: Round, wanted: ChoirCount) {
   } else if @now == @round.entrances[@choirs_singing].delay * ticks_per_beat {
     @choirs_singing += 1
   }
+}
+
+// After a pause, everyone comes back in on a whole beat.
+pub fn Performance.advance_to_beat(edit self, latest: Round, wanted: ChoirCount) {
+  claim @now % ticks_per_beat == 0 and @round == latest
+
+  @advance(latest, wanted)
+  if not @is_on_beat() { @advance(latest, wanted) }
+}
+
+// How many beats it is until this entrance next comes around, from one to a whole lap.
+pub fn Performance.beats_until(self, entrance: Entrance) -> Int {
+  (entrance.delay - @now / ticks_per_beat - 1).floor_mod(beats_per_lap) + 1
 }
 
 pub fn Performance.chord(self) -> Chord {

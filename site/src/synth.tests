@@ -1,4 +1,3 @@
-import ./entrances { Tune }
 import ./helpers { tune_of }
 import ./performance { Performance }
 import ./round { Round }

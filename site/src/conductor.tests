@@ -1,0 +1,95 @@
+import test_tabs { BrowserTab, css, open_tab, wait }
+import ./page_helpers { draw, shows_line }
+
+with test_tabs
+
+// At this tempo a beat is a second. The tests look a quarter of a second after each one.
+fn start_singing() -> BrowserTab {
+  tab = open_tab("/")
+  tab.type("Tempo", "60")
+  tab.click("Sing")
+  wait(250ms)
+  tab
+}
+
+fn caption(tab: BrowserTab) -> List<Text> { tab.texts(css(".caption p")) }
+fn open_mouths(tab: BrowserTab) -> Int { tab.count(css(".singer[data-syllable]")) }
+
+fn has_style(tab: BrowserTab, selector: Str, style: Str) -> Bool {
+  (tab.attribute(css(selector), "style") else "").contains(style)
+}
+
+// Evensong's delays are 4, 7, 10, 13, 3, 14 and 5, in a lap of 16 beats.
+test "each choir enters on the beat that the caption promises" {
+  tab = start_singing()
+  expect open_mouths(tab) == 5
+  for index, (name, beats) in [
+    ("II", 4), ("III", 3), ("IV", 3), ("V", 3), ("VI", 6), ("VII", 11), ("VIII", 7),
+  ] {
+    voices = "{5 * (index + 1)} voices are singing"
+    expect caption(tab) == [voices, "Choir {name} enters in {beats} beats."]
+    wait(1s * (beats - 1) + 500ms)
+    expect caption(tab) == [voices, "Choir {name} enters in 1 beat."]
+    expect tab.count(css(".line.joined")) == index + 1
+    wait(500ms)
+  }
+
+  expect caption(tab)[0] == "40 voices are singing"
+  expect tab.count(css(".gallery.joined")) == 8
+}
+
+// On the fifth beat the lead is on step 6. The second choir begins on step 3, shifted up by 3.
+test "the beam and the mouths show what's being sung" {
+  tab = start_singing()
+  wait(4s)
+  expect has_style(tab, ".beam", "rotate: 90deg")
+  expect has_style(tab, ".spark.choir-0", "-294px")
+    and has_style(tab, ".spark.choir-1", "-301.29px")
+  expect tab.count(css(".choir-1 [data-syllable=al]")) == 5
+  wait(1500ms)
+  expect tab.count(css(".choir-0 [data-syllable=al]")) == 5
+  expect tab.count(css(".choir-1 [data-syllable=le]")) == 5
+}
+
+test "a pause lasts through a new line, and the singing goes on from the next whole beat" {
+  tab = start_singing()
+  wait(5s)
+  tab.click("Pause")
+  draw(tab, [(0, 4)])
+  wait(20s)
+  expect caption(tab)[0] == "Paused" and open_mouths(tab) == 0
+  tab.click("Undo")
+  tab.click("Sing")
+  expect has_style(tab, ".beam", "rotate: 135deg") and open_mouths(tab) == 10
+}
+
+test "the round goes on while the line is redrawn" {
+  tab = start_singing()
+  wait(40s)
+  draw(tab, [(0, 8), (7, 1)])
+  wait(2s)
+  expect shows_line(tab, "87654321666666--44445577553333--")
+  expect caption(tab)[0] == "40 voices are singing" and has_style(tab, ".beam", "rotate: 225deg")
+}
+
+test "choirs can be sent away, and the round can start again" {
+  tab = start_singing()
+  wait(14s)
+  tab.type("Choirs", "2")
+  wait(20s)
+  expect caption(tab)[0] == "10 voices are singing"
+  tab.click("Start again from one choir")
+  tab.click("Start again from one choir")
+  wait(1250ms)
+  expect caption(tab) == ["5 voices are singing", "Choir II enters in 3 beats."]
+}
+
+test "a blank ceiling stops the choir, and the first stroke starts it" {
+  tab = start_singing()
+  wait(8s)
+  tab.click("Erase")
+  tab.click("Clear")
+  expect caption(tab)[0] == "The ceiling is blank" and tab.is_disabled("Sing")
+  draw(tab, [(0, 2), (5, 2)])
+  expect caption(tab)[0] == "5 voices are singing" and open_mouths(tab) == 5
+}

@@ -1,0 +1,59 @@
+// Connects the synthesizer to the browser's audio.
+import browser
+import sound
+import ./synth { Cue, Synth }
+import ./voices { silence }
+import ./vowels { sample_rate }
+
+pub type Status = not_ready | ready | unavailable
+
+pub var status = Status.not_ready
+
+var audio: AudioContext? = none
+var unsent_cue: Cue? = none
+
+// A browser allows sound only after a click or a key press, so call this from a handler.
+pub action wake() {
+  overlap if running
+
+  hush.stop()
+  if @audio is none {
+    @audio = AudioContext(sample_rate: sample_rate, latency_hint: :balanced) catch _ {
+      @status = :unavailable
+      return
+    }
+  }
+
+  context = @audio else return
+  await context.resume() catch _ { @status = :unavailable }
+}
+
+pub fn sing(cue: Cue) { @unsent_cue = cue }
+
+// Lets the echo die away, and then gives the processor a rest.
+pub action hush() {
+  restart if running
+
+  context = @audio else return
+  sing(Cue { chord: silence, choirs: 1, seconds: 0.0 })
+  await sleep(5s)
+  await context.suspend() catch _ { @status = :unavailable }
+}
+
+task send_cues {
+  run while @audio is not none
+
+  context = @audio else return
+  var (node, synth) = await sound.keep(context, () => Synth(), Synth.fill, channels: 2) else {
+    @status = :unavailable
+    return
+  }
+
+  node.connect(context.destination)
+  @status = :ready
+  loop {
+    await until @unsent_cue is not none
+    cue = @unsent_cue.take() else continue
+    await synth.run((edit it) => it.schedule(cue))
+  }
+}
