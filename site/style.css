@@ -5,7 +5,7 @@
 :root {
   --night: #0a0b18;
   --panel: #151830;
-  --edge: #292e52;
+  --seam: #292e52;
   --gold: #ffd87a;
   --old-gold: #8f7440;
   --parchment: #efe6d2;
@@ -39,7 +39,7 @@ main > header p { margin: 0.6rem 0 0; color: var(--muted-foreground) }
 
 h1 { margin: 0; font-size: 2rem; font-weight: 400; line-height: 1.05 }
 h1 em { color: var(--gold); white-space: nowrap }
-h2 { margin: 0; font-size: 1.2rem; font-weight: 400 }
+h2 { margin: 0; font: italic 1.25rem var(--font-heading) }
 
 @media (min-width: 70rem) {
   main {

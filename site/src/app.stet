@@ -1,3 +1,4 @@
+import ./choirs { Choirs }
 import ./controls { Controls }
 import ./dome { Dome }
 
@@ -11,5 +12,6 @@ view Page() {
     </header>
     <div class="stage"><Dome/></div>
     <Controls/>
+    <Choirs/>
   </main>
 }

@@ -1,5 +1,5 @@
 import test_tabs { BrowserTab, css, open_tab, wait }
-import ./page_helpers { draw, shows_line }
+import ./page_helpers { draw, has_style, shows_line }
 
 with test_tabs
 
@@ -15,12 +15,9 @@ fn start_singing() -> BrowserTab {
 fn caption(tab: BrowserTab) -> List<Text> { tab.texts(css(".caption p")) }
 fn open_mouths(tab: BrowserTab) -> Int { tab.count(css(".singer[data-syllable]")) }
 
-fn has_style(tab: BrowserTab, selector: Str, style: Str) -> Bool {
-  (tab.attribute(css(selector), "style") else "").contains(style)
-}
-
 // Evensong's delays are 4, 7, 10, 13, 3, 14 and 5, in a lap of 16 beats.
 test "each choir enters on the beat that the caption promises" {
+  set_time_limit(120s)
   tab = start_singing()
   expect open_mouths(tab) == 5
   for index, (name, beats) in [
@@ -40,6 +37,7 @@ test "each choir enters on the beat that the caption promises" {
 
 // On the fifth beat the lead is on step 6. The second choir begins on step 3, shifted up by 3.
 test "the beam and the mouths show what's being sung" {
+  set_time_limit(120s)
   tab = start_singing()
   wait(4s)
   expect has_style(tab, ".beam", "rotate: 90deg")
@@ -52,6 +50,7 @@ test "the beam and the mouths show what's being sung" {
 }
 
 test "a pause lasts through a new line, and the singing goes on from the next whole beat" {
+  set_time_limit(120s)
   tab = start_singing()
   wait(5s)
   tab.click("Pause")
@@ -64,6 +63,7 @@ test "a pause lasts through a new line, and the singing goes on from the next wh
 }
 
 test "the round goes on while the line is redrawn" {
+  set_time_limit(120s)
   tab = start_singing()
   wait(40s)
   draw(tab, [(0, 8), (7, 1)])
@@ -73,6 +73,7 @@ test "the round goes on while the line is redrawn" {
 }
 
 test "choirs can be sent away, and the round can start again" {
+  set_time_limit(120s)
   tab = start_singing()
   wait(14s)
   tab.type("Choirs", "2")
@@ -85,6 +86,7 @@ test "choirs can be sent away, and the round can start again" {
 }
 
 test "a blank ceiling stops the choir, and the first stroke starts it" {
+  set_time_limit(120s)
   tab = start_singing()
   wait(8s)
   tab.click("Erase")

@@ -6,7 +6,8 @@ import ./voices { silence }
 import ./beam { Beam }
 import ./gallery { Gallery }
 import ./geometry { Point, dome_radius, sky_radius }
-import ./lines { Line }
+import ./lines { Line, MarkedLine }
+import ./spotlight
 import ./round { choir_count, lead }
 import ./studio
 import ./vault { Vault }
@@ -81,7 +82,7 @@ view Ceiling() {
     on.pointercancel={if is_drawing(event) { studio.cancel_stroke() }}
     on.keydown.escape={studio.cancel_stroke()}
   >
-    <g class="copies" class.behind={studio.stroke is not none}>
+    <g class="copies" class.behind={studio.stroke is not none or spotlight.marked is not none}>
       if not studio.tune.melody.is_silent() {
         for choir in reverse 1..choir_count {
           <Line melody={studio.tune.melody} choir={choir} entrance={studio.round.entrances[choir]}/>
@@ -91,6 +92,8 @@ view Ceiling() {
     <Line melody={studio.stroke?.melody else studio.tune.melody} choir={0} entrance={lead}/>
     if studio.stroke is some(stroke) {
       <polyline class="ink" points={stroke.ink.map(point => "{point.x},{point.y}").join(" ")}/>
+    } else if spotlight.marked is some(entrance) {
+      <MarkedLine round={studio.round} choir={spotlight.choir} entrance={entrance}/>
     }
   </svg>
 }

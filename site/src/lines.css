@@ -15,3 +15,7 @@ path { fill: none; stroke: var(--tone); stroke-linecap: round }
 .joined:not(.choir-0) .notes { animation: flare 3s ease-out }
 
 @keyframes flare { from { stroke: white; stroke-width: 11 } }
+
+.marked > path { stroke-width: 7 }
+.clash circle { fill: #e23a4b; stroke: var(--night); stroke-width: 2 }
+.clash text { fill: white; font-size: 15px; font-weight: 700; text-anchor: middle }

@@ -19,3 +19,7 @@ pub fn draw(tab: BrowserTab, path: [(Int, Int)]) {
 pub fn shows_line(tab: BrowserTab, spelling: Str) -> Bool {
   tab.attribute(css(".line.choir-0 .notes"), "d") == notes_path(tune_of(spelling).melody, 0.0)
 }
+
+pub fn has_style(tab: BrowserTab, selector: Str, style: Str) -> Bool {
+  (tab.attribute(css(selector), "style") else "").contains(style)
+}

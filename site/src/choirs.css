@@ -1,0 +1,27 @@
+.choirs { grid-area: choirs; display: grid; align-content: start; gap: 0.4rem; min-width: 0; --border: var(--seam) }
+.choirs :global(:is(td, th)) { height: auto; padding: 0.1rem 0.3rem; font-size: 0.8rem; white-space: nowrap }
+.choirs :global(:is(td, th):first-child) { width: 3.2rem }
+.choirs :global(tr) { position: relative; --row-background: var(--night) }
+.choirs :global(th) { background: var(--night) }
+.choirs :global(tr:has([aria-pressed=true])) { --row-background: var(--seam) }
+.choirs :global(tr:has(.next, .waiting, .absent) td) { color: var(--muted-foreground) }
+
+.numeral {
+  display: grid;
+  place-content: center;
+  width: 2.5rem;
+  height: 1.35rem;
+  min-height: 0;
+  padding: 0;
+  border: 1px solid var(--tone);
+  border-radius: 1rem;
+  background: var(--tone);
+  color: var(--night);
+  font: 700 0.75rem var(--font-heading);
+}
+
+:is(.next, .waiting, .absent) .numeral { background: none; color: var(--tone) }
+.absent .numeral { border-color: transparent }
+
+/* The button covers its whole row. */
+button.numeral::after { content: ""; position: absolute; inset: 0 }

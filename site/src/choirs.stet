@@ -1,0 +1,69 @@
+// The panel that lists each choir's entrance.
+import fields
+import extra/data_table
+import ./conductor
+import ./ranking { Ranking }
+import ./round { Choir, Round, choir_count }
+import ./spotlight
+import ./studio
+import ./words { delay_words, numeral, shift_words }
+
+pub data ChoirRow { choir: Choir, enters: Text, pitch: Text, clashes: Int }
+pub ChoirRow is fields.Fields
+
+fn row_of(round: Round, choir: Choir) -> ChoirRow {
+  entrance = round.entrances[choir]
+  ChoirRow {
+    choir,
+    enters: delay_words(entrance.delay),
+    pitch: shift_words(entrance.shift),
+    clashes: round.clashes(choir),
+  }
+}
+
+pub view Choirs() {
+  <section class="choirs" aria-label="The choirs">
+    <h2>"The entrances"</h2>
+    if studio.tune.melody.is_silent() {
+      <p class="muted">"Draw a line, and each choir will look for its way in."</p>
+    } else {
+      <ChoirTable/>
+      <Ranking/>
+    }
+  </section>
+}
+
+view ChoirTable() {
+  live rows = List.filled_by(choir_count, choir => row_of(studio.round, choir))
+  live columns = [
+    data_table.column("choir", "Choir", sortable: false),
+    data_table.column("enters", "After choir I", sortable: false),
+    data_table.column("pitch", "Pitch", sortable: false),
+    data_table.column("clashes", "Clashes", sortable: false, numeric: true),
+  ]
+  live table = data_table.table(@rows, row => numeral(row.choir), @columns)
+
+  <data_table.Table table={@table} label="Entrances" cards={false}>
+    view cell(row, field) {
+      if field == "choir" { <Badge choir={row.choir}/> } else { "{@table.cell_text(row, field)}" }
+    }
+  </data_table.Table>
+}
+
+// The first choir had no choice to make, so there's nothing to pick it for.
+view Badge(choir: Choir) {
+  <span class="choir-{choir} {conductor.presence_of(choir).name}">
+    if choir == 0 {
+      <span class="numeral">{numeral(choir)}</span>
+    } else {
+      <button
+        class="numeral"
+        aria-label="Choir {numeral(choir)}"
+        aria-pressed={spotlight.picked == choir}
+        on.click={spotlight.toggle(choir)}
+      >
+        {numeral(choir)}
+      </button>
+    }
+  </span>
+}

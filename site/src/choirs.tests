@@ -1,0 +1,74 @@
+import test_tabs { css, open_tab, wait }
+import ./geometry { notes_path }
+import ./page_helpers { draw, has_style }
+import ./songbook { Song }
+
+with test_tabs
+
+// These figures were checked against a separate program.
+test "the table and the dome show each choir's entrance" {
+  tab = open_tab("/")
+  expect tab.texts(css("tbody tr")) == [
+    "I first as drawn 0",
+    "II 4 beats later 3 steps up 0",
+    "III 7 beats later 1 step up 0",
+    "IV 10 beats later 1 step down 2",
+    "V 13 beats later 3 steps down 3",
+    "VI 3 beats later 2 steps down 6",
+    "VII 14 beats later 2 steps up 8",
+    "VIII 5 beats later 3 steps up 11",
+  ]
+  expect has_style(tab, ".line.choir-3", "rotate: 225deg")
+  expect tab.attribute(css(".line.choir-3 .notes"), "d")
+    == notes_path(Song.evensong.tune().melody, -0.85)
+}
+
+test "picking a choir shows what it chose from, and marks its clashes" {
+  tab = open_tab("/")
+  tab.click("Choir IV")
+  expect tab.is_visible("Choir IV tried 91 ways in") and tab.count(css(".square")) == 91
+  expect tab.texts(css(".verdict")) == ["The best is 10 beats later, 1 step down: 2 clashes."]
+  expect tab.texts(css(".square")).filter_map(text => text.to_int()).min() == 2
+  expect tab.attribute(css(".square.best"), "transform") == "translate(114 170)"
+  expect tab.texts(css(".taken")) == ["taken by choir II", "taken by choir III"]
+  expect tab.attribute(css(".taken.choir-1"), "y") == "76"
+  expect tab.count(css(".marked.choir-3")) == 1
+
+  tab.click("Choir VII")
+  expect tab.texts(css(".clash")) == ["1", "1", "3", "3"]
+  tab.click("Choir VII")
+  expect tab.count(css(".marked")) == 0 and tab.is_visible("Choir II tried 105 ways in")
+  tab.click("Open")
+  expect tab.is_visible("Choir II tried 75 ways in")
+}
+
+// A beat late, the copy's first note meets the lead's second, on the third and fourth ticks.
+test "pointing at a square shows where that entrance would clash" {
+  tab = open_tab("/")
+  tab.click("Clear")
+  draw(tab, [(0, 3), (1, 3), (2, 4), (3, 4)])
+  tab.hover(css(".square[transform='translate(152 17)']"))
+  expect tab.texts(css(".verdict")) == ["1 beat later, as drawn: 2 clashes."]
+  expect tab.texts(css(".clash")) == ["1", "1"]
+  expect tab.attribute(css(".clash:first-of-type"), "transform") == "translate(104 -194)"
+  tab.hover(css("h1"))
+  expect tab.count(css(".clash")) == 0
+}
+
+test "the ranking follows the choir that's about to enter" {
+  set_time_limit(120s)
+  tab = open_tab("/")
+  tab.click("Sing")
+  wait(4s)
+  expect tab.is_visible("Choir III tried 98 ways in")
+  wait(30s)
+  expect tab.is_visible("Choir VIII tried 63 ways in")
+}
+
+test "a blank ceiling has no entrances" {
+  tab = open_tab("/")
+  tab.click("Choir V")
+  tab.click("Clear")
+  expect tab.is_visible("Draw a line, and each choir will look for its way in.")
+  expect tab.count(css("tbody tr, .square, .marked")) == 0
+}

@@ -1,0 +1,86 @@
+// A map of every entrance that one choir tried, with a row for each delay and a column for each
+// shift.
+import ./entrances { Trial, allows_shift, widest_shift }
+import ./melody { beats_per_lap }
+import ./spotlight
+import ./studio
+import ./words { numeral, trial_words }
+
+const left_margin = 38
+const top_margin = 17
+const square_width = 38
+const square_height = 17
+
+fn left_of(shift: Int) -> Int { left_margin + (shift + widest_shift) * square_width }
+fn top_of(delay: Int) -> Int { top_margin + (delay - 1) * square_height }
+
+pub view Ranking() {
+  live name = "Choir {numeral(spotlight.choir)}"
+  live best = spotlight.ranking[0]
+  live worst = spotlight.ranking[spotlight.ranking.size - 1]
+
+  <h2>"{@name} tried {spotlight.ranking.size} ways in"</h2>
+  <p class="verdict">
+    if spotlight.pointed_trial is some(trial) {
+      "{trial_words(trial)}."
+    } else {
+      "The best is {trial_words(@best)}."
+    }
+  </p>
+  <svg
+    class="ranking choir-{spotlight.choir}"
+    viewBox="0 0 {left_of(widest_shift + 1)} {top_of(beats_per_lap)}"
+    role="img"
+    aria-label="{@name}'s entrances have from {@best.clashes} to {@worst.clashes} clashes"
+    on.pointerleave={spotlight.point_at(none)}
+  >
+    <Axes/>
+    for trial in spotlight.ranking key trial.entrance {
+      <Square
+        trial={trial}
+        is_best={trial == @best}
+        harshness={100 * (trial.clashes - @best.clashes) / max(1, @worst.clashes - @best.clashes)}
+      />
+    }
+  </svg>
+  <p class="muted">
+    "A clash is half a beat of two notes that rub together. Point at a square to see its clashes on the dome."
+  </p>
+}
+
+view Axes() {
+  <text class="axis" x={left_margin / 2 - 2} y={top_margin / 2}>"beats"</text>
+  for shift in -widest_shift..=widest_shift if allows_shift(studio.tune.scale, shift) {
+    <text class="axis" x={left_of(shift) + square_width / 2} y={top_margin / 2}>
+      if shift == 0 { "same" } else if shift < 0 { "↓{-shift}" } else { "↑{shift}" }
+    </text>
+  }
+  for delay in 1..beats_per_lap {
+    <text class="axis" x={left_margin / 2 - 2} y={top_of(delay) + square_height / 2}>
+      "{delay}"
+    </text>
+  }
+  for earlier in 1..spotlight.choir {
+    <text
+      class="taken choir-{earlier}"
+      x={left_of(0) + square_width / 2}
+      y={top_of(studio.round.entrances[earlier].delay) + square_height / 2}
+    >
+      "taken by choir {numeral(earlier)}"
+    </text>
+  }
+}
+
+// `harshness` runs from 0 for the best entrance to 100 for the worst.
+view Square(trial: Trial, is_best: Bool, harshness: Int) {
+  <g
+    class="square"
+    class.best={is_best}
+    transform="translate({left_of(trial.entrance.shift)} {top_of(trial.entrance.delay)})"
+    style.--harshness="{harshness}%"
+    on.pointerenter={spotlight.point_at(trial.entrance)}
+  >
+    <rect width={square_width} height={square_height} rx="3"/>
+    <text x={square_width / 2} y={square_height / 2}>"{trial.clashes}"</text>
+  </g>
+}
