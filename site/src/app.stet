@@ -1,3 +1,4 @@
+import widgets/toasts
 import ./choirs { Choirs }
 import ./controls { Controls }
 import ./dome { Dome }
@@ -13,5 +14,6 @@ view Page() {
     <div class="stage"><Dome/></div>
     <Controls/>
     <Choirs/>
+    <toasts.ToastList/>
   </main>
 }

@@ -3,6 +3,7 @@ import icons { Icon }
 import ./conductor
 import ./entrances { Tune }
 import ./round { choir_count }
+import ./link
 import ./melody { Melody }
 import ./scale { Scale }
 import ./songbook { Song, improvise }
@@ -14,6 +15,7 @@ pub view Controls() {
     <Songs/>
     <Moods/>
     <Singing/>
+    <Sharing/>
   </section>
 }
 
@@ -102,5 +104,12 @@ view Singing() {
     <button disabled={conductor.performance is none} on.click={conductor.start_over()}>
       <Icon name={icons.skip_back}/>"Start again from one choir"
     </button>
+  </fieldset>
+}
+
+view Sharing() {
+  <fieldset>
+    <legend>"Share it"</legend>
+    <button on.click={link.copy_link()}><Icon name={icons.link}/>"Copy link"</button>
   </fieldset>
 }

@@ -22,6 +22,9 @@ pub live can_redo = @history.can_redo()
 
 pub fn choose_tool(chosen: Tool) { @tool = chosen }
 
+// The tune that the page opens with isn't a change to undo.
+pub fn start_with(first: Tune) { @tune = first }
+
 pub fn set_tune(next: Tune) {
   cancel_stroke()
   if next != @tune { @history.record(replace(edit @tune, next)) }

@@ -1,0 +1,40 @@
+import test_tabs { open_tab, wait }
+import ./page_helpers { shows_line }
+import ./songbook { Song }
+
+with test_tabs
+
+test "a friend who opens the link gets the same line, mood and tempo" {
+  tab = open_tab("/?line=0123----------------------------")
+  tab.click("Ancient")
+  tab.type("Tempo", "52")
+  tab.click("Copy link")
+  link = tab.copied() else ""
+  expect link.starts_with("http") and tab.is_visible("The link to your round is copied.")
+
+  friend = open_tab("/?{link.cut('?').1 else ""}", browser: "friend")
+  expect shows_line(friend, "0123")
+  expect friend.attribute("Ancient", "aria-pressed") == "true" and friend.value("Tempo") == "52"
+  expect friend.is_disabled("Undo")
+}
+
+test "a reload keeps the latest changes" {
+  tab = open_tab("/")
+  tab.click("Clear")
+  tab.type("Tempo", "100")
+  wait(1s)
+  tab.reload()
+  expect shows_line(tab, "") and tab.value("Tempo") == "100"
+}
+
+test "a damaged line is reported" {
+  tab = open_tab("/?line=0129")
+  expect shows_line(tab, Song.evensong.spelling)
+  expect tab.is_visible("The line in that link is damaged, so here's another.")
+}
+
+test "an unknown mood or an impossible tempo doesn't spoil the line" {
+  tab = open_tab("/?line=0123----------------------------&mood=cross&tempo=0")
+  expect shows_line(tab, "0123")
+  expect tab.attribute("Bright", "aria-pressed") == "true" and tab.value("Tempo") == "75"
+}
