@@ -1,9 +1,13 @@
 // The panel beside the dome.
+import browser
 import icons { Icon }
+import worker
+import widgets/toasts
 import ./conductor
 import ./entrances { Tune }
 import ./round { choir_count }
 import ./link
+import ./recording { record }
 import ./melody { Melody }
 import ./scale { Scale }
 import ./songbook { Song, improvise }
@@ -107,9 +111,27 @@ view Singing() {
   </fieldset>
 }
 
+action save_audio() {
+  skip if running
+
+  (round, choirs, seconds) = (studio.round, conductor.choirs_wanted, conductor.tick_seconds)
+  if await worker.run(() => record(round, choirs, seconds)) is some(bytes) {
+    Files.download(File([Uint8Array(bytes)], "forty-voices.wav", type: "audio/wav"))
+  } else {
+    toasts.show(
+      "The recorder couldn't be loaded. Check your connection, and try again.",
+      kind: :error,
+    )
+  }
+}
+
 view Sharing() {
   <fieldset>
     <legend>"Share it"</legend>
     <button on.click={link.copy_link()}><Icon name={icons.link}/>"Copy link"</button>
+    <button disabled={save_audio.running or studio.tune.melody.is_silent()} on.click={save_audio()}>
+      <Icon name={icons.download}/>
+      if save_audio.running { "Recording…" } else { "Save audio" }
+    </button>
   </fieldset>
 }
