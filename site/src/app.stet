@@ -1,10 +1,11 @@
 import widgets/toasts
+import ./keyboard
 import ./choirs { Choirs }
 import ./controls { Controls }
 import ./dome { Dome }
 
 view Page() {
-  <main class="dark">
+  <main class="dark" on.keydown={keyboard.press_on_page(event)}>
     <header>
       <h1>"One Line, " <em>"Forty Voices"</em></h1>
       <p>

@@ -6,6 +6,7 @@ import widgets/toasts
 import ./conductor
 import ./entrances { Tune }
 import ./round { choir_count }
+import ./keyboard { KeyboardHelp }
 import ./link
 import ./recording { record }
 import ./melody { Melody }
@@ -20,6 +21,7 @@ pub view Controls() {
     <Moods/>
     <Singing/>
     <Sharing/>
+    <KeyboardHelp/>
   </section>
 }
 

@@ -15,6 +15,7 @@
 
 #ceiling { cursor: crosshair; touch-action: none }
 #ceiling:not(:focus-visible) { outline: none }
+#ceiling:focus-visible :global(.cursor) { visibility: visible }
 .copies { transition: opacity 0.3s }
 .copies.behind { opacity: 0.35 }
 .ink { fill: none; stroke: white; stroke-width: 2.5; stroke-linecap: round; stroke-linejoin: round; opacity: 0.7 }

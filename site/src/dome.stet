@@ -6,6 +6,7 @@ import ./voices { silence }
 import ./beam { Beam }
 import ./gallery { Gallery }
 import ./geometry { Point, dome_radius, sky_radius }
+import ./keyboard { Cursor, CursorReading }
 import ./lines { Line, MarkedLine }
 import ./spotlight
 import ./round { choir_count, lead }
@@ -22,6 +23,7 @@ pub view Dome() {
   <div class="dome">
     <Vault/>
     <Ceiling/>
+    <CursorReading/>
     <svg class="layer moving" viewBox="-500 -500 1000 1000" aria-hidden="true">
       for choir in 0..choir_count { <Gallery choir={choir} chord={@chord}/> }
     </svg>
@@ -73,13 +75,14 @@ view Ceiling() {
     id="ceiling"
     class="layer"
     viewBox="-500 -500 1000 1000"
-    role="img"
+    role="application"
     aria-label="The ceiling"
     tabindex="0"
     on.pointerdown={press(event)}
     on.pointermove={if is_drawing(event) { studio.continue_stroke(point_of(event)) }}
     on.pointerup={if is_drawing(event) { release() }}
     on.pointercancel={if is_drawing(event) { studio.cancel_stroke() }}
+    on.keydown={keyboard.press_on_ceiling(event)}
     on.keydown.escape={studio.cancel_stroke()}
   >
     <g class="copies" class.behind={studio.stroke is not none or spotlight.marked is not none}>
@@ -95,6 +98,7 @@ view Ceiling() {
     } else if spotlight.marked is some(entrance) {
       <MarkedLine round={studio.round} choir={spotlight.choir} entrance={entrance}/>
     }
+    <Cursor/>
   </svg>
 }
 

@@ -1,0 +1,34 @@
+import test_tabs { css, open_tab }
+import ./page_helpers { shows_line }
+
+with test_tabs
+
+test "a line can be drawn, erased and undone by keys alone" {
+  tab = open_tab("/")
+  tab.click("Clear")
+  tab.focus(css("#ceiling"))
+  for key in ["up", "shift+right", "shift+right", "down", "right", "right", "up", "up"] {
+    tab.press(key)
+  }
+
+  expect shows_line(tab, "332-4")
+  expect tab.texts(css("#cursor-reading")) == ["Beat 3: height 5 of 9"]
+
+  for _ in 0..9 { tab.press("up") }
+  for key in ["shift+left", "left", "left", "backspace"] { tab.press(key) }
+  expect shows_line(tab, "3-288")
+  expect tab.texts(css("#cursor-reading")) == ["Beat 1 and a half: a rest"]
+
+  tab.press("ctrl+z")
+  expect shows_line(tab, "33288")
+  tab.press("ctrl+shift+z")
+  expect shows_line(tab, "3-288")
+}
+
+test "the space bar sings and pauses" {
+  tab = open_tab("/")
+  tab.press_in(css("#ceiling"), "space")
+  expect tab.is_visible("5 voices are singing")
+  tab.press("space")
+  expect tab.is_visible("Paused")
+}
