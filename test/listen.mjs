@@ -1,0 +1,109 @@
+#!/usr/bin/env node
+// Page tests run on a simulated clock, so they can't hear anything. This plays the built site in
+// Chromium in real time, and measures what reaches the loudspeaker.
+import assert from "node:assert/strict";
+import { spawn } from "node:child_process";
+import { once } from "node:events";
+import { mkdtemp, readFile, rm, writeFile } from "node:fs/promises";
+import { createServer } from "node:http";
+import { tmpdir } from "node:os";
+import { join } from "node:path";
+import { setTimeout as sleep } from "node:timers/promises";
+
+// This runs in the page before its own script, and taps whatever is connected to the loudspeaker.
+function installEar() {
+  const connect = AudioNode.prototype.connect;
+  AudioNode.prototype.connect = function (target) {
+    window.ear = connect.call(this, new AnalyserNode(this.context, { fftSize: 16384, smoothingTimeConstant: 0 }));
+    return connect.call(this, target);
+  };
+  window.peak = () => {
+    const samples = new Float32Array(16384);
+    window.ear?.getFloatTimeDomainData(samples);
+    return Math.max(...samples.map(Math.abs));
+  };
+  window.decibelsAt = (hertz) => {
+    const bins = new Float32Array(ear.frequencyBinCount);
+    ear.getFloatFrequencyData(bins);
+    return bins[Math.round((hertz * ear.fftSize) / ear.context.sampleRate)];
+  };
+  window.button = (text) => [...document.querySelectorAll("button")].find((it) => it.textContent.trim() === text);
+}
+
+async function serveSite() {
+  const server = createServer(async (request, response) => {
+    const path = new URL(request.url, "http://127.0.0.1").pathname;
+    const body = await readFile(join(process.env.SITE, path === "/" ? "index.html" : path)).catch(() => null);
+    response.writeHead(body ? 200 : 404, { "content-type": path === "/" ? "text/html" : "text/javascript" });
+    response.end(body);
+  });
+  await once(server.listen(0, "127.0.0.1").unref(), "listening");
+  return `http://127.0.0.1:${server.address().port}`;
+}
+
+// Returns a function that sends a DevTools command, and waits for its result.
+function connectTo(chromium) {
+  const waiting = [];
+  let unread = "";
+  chromium.stdio[4].setEncoding("utf8").on("data", (text) => {
+    const messages = (unread + text).split("\0");
+    unread = messages.pop();
+    for (const { id, result } of messages.map((it) => JSON.parse(it))) waiting[id]?.(result);
+  });
+  return (method, params, sessionId) =>
+    new Promise((resolve) => {
+      const id = waiting.push(resolve) - 1;
+      chromium.stdio[3].write(JSON.stringify({ id, method, params, sessionId }) + "\0");
+    });
+}
+
+async function listen(send) {
+  const { targetId } = await send("Target.createTarget", { url: "about:blank" });
+  const { sessionId } = await send("Target.attachToTarget", { targetId, flatten: true });
+  const run = async (expression) =>
+    (await send("Runtime.evaluate", { expression, userGesture: true }, sessionId))?.result.value;
+  const expectSoon = async (what, condition) => {
+    for (let tries = 0; !(await run(condition)); tries += 1) {
+      assert(tries < 300, `It never happened that ${what}.`);
+      await sleep(100);
+    }
+  };
+
+  await send("Page.enable", {}, sessionId);
+  await send("Page.addScriptToEvaluateOnNewDocument", { source: `(${installEar})()` }, sessionId);
+  await send("Page.navigate", { url: `${await serveSite()}/?line=${"3".repeat(32)}&tempo=110` }, sessionId);
+  await expectSoon("the page loads", `Boolean(button("Sing"))`);
+
+  await run(`button("Sing").click()`);
+  await expectSoon("the choir sings an A flat", `peak() > 0.1 && decibelsAt(415.3) > decibelsAt(392) + 20`);
+  await run(`button("Solemn").click()`);
+  await expectSoon("it moves to a G", `peak() > 0.1 && decibelsAt(392) > decibelsAt(415.3) + 20`);
+  await expectSoon("all forty join", `document.body.textContent.includes("40 voices are singing")`);
+  assert((await run("peak()")) < 0.9, "Forty voices overload.");
+
+  await run(`button("Pause").click()`);
+  await expectSoon("a pause is silent", `peak() < 0.001 && ear.context.state === "suspended"`);
+  await run(`button("Sing").click()`);
+  await expectSoon("the choir comes back", `peak() > 0.1`);
+}
+
+const profile = await mkdtemp(join(tmpdir(), "forty-voices-"));
+const flags = ["--headless", "--mute-audio", "--remote-debugging-pipe", `--user-data-dir=${profile}`];
+
+// Chromium's own sandbox isn't available to root, which is who a container's tests run as.
+if (process.getuid?.() === 0) flags.push("--no-sandbox");
+
+const chromium = spawn(process.env.CHROME_PATH ?? "chromium", flags, {
+  stdio: ["ignore", "ignore", "ignore", "pipe", "pipe"],
+});
+
+try {
+  await once(chromium, "spawn");
+  await listen(connectTo(chromium));
+} catch (error) {
+  if (error.code !== "ENOENT") throw error;
+  await writeFile(process.env.SKIP_FILE, "Chromium isn't installed.");
+} finally {
+  if (chromium.pid && chromium.kill()) await once(chromium, "close");
+  await rm(profile, { recursive: true, force: true, maxRetries: 10 });
+}
