@@ -44,7 +44,7 @@ h2 { margin: 0; font: italic 1.25rem var(--font-heading) }
 @media (min-width: 70rem) {
   main {
     grid-template-areas: "header stage choirs" "controls stage choirs";
-    grid-template-columns: 15rem minmax(0, max(30rem, 100dvh - 6rem)) 19rem;
+    grid-template-columns: 15rem minmax(0, max(30rem, 100dvh - 6.5rem)) 19rem;
     grid-template-rows: auto 1fr;
     justify-content: space-evenly;
     max-width: none;
@@ -52,7 +52,16 @@ h2 { margin: 0; font: italic 1.25rem var(--font-heading) }
     padding: 1.5rem 1.5rem 1rem;
   }
 
-  .stage { align-self: center; margin: 0 }
+  .stage {
+    position: sticky;
+    top: 1.5rem;
+    display: grid;
+    align-content: center;
+    align-self: start;
+    min-height: calc(100dvh - 2.5rem);
+    margin: 0;
+  }
+
   h1 { font-size: 2.6rem }
 }
 

@@ -1,6 +1,7 @@
 .dome {
   position: relative;
   aspect-ratio: 1;
+  overflow: clip;
   container-type: inline-size;
   border-radius: 50%;
   box-shadow: 0 0 7rem #3a48a655;
@@ -13,7 +14,7 @@
 /* Whatever moves has a layer to itself, so that the ceiling isn't painted again for each frame. */
 .moving { pointer-events: none; will-change: transform }
 
-#ceiling { cursor: crosshair; touch-action: none }
+#ceiling { cursor: crosshair; touch-action: none; outline-offset: -3px }
 #ceiling:not(:focus-visible) { outline: none }
 #ceiling:focus-visible :global(.cursor) { visibility: visible }
 .copies { transition: opacity 0.3s }
