@@ -6,6 +6,7 @@ import ./voices { voices_per_choir }
 import ./words { numeral }
 
 fn headline() -> Text {
+  if studio.stroke is not none { return "Let go, and the choirs will learn it" }
   if studio.tune.melody.is_silent() { return "The ceiling is blank" }
   performance = conductor.performance else return "Press Sing, or draw over the gold line"
   if not conductor.is_singing { return "Paused" }
@@ -13,6 +14,7 @@ fn headline() -> Text {
 }
 
 fn hint() -> Text {
+  if studio.tool == :eraser { return "Drag over the gold line to leave a silence." }
   performance = conductor.performance
     else return "Drag around the dome: outward for higher notes, inward for lower."
   if not conductor.is_singing { return "Press Sing to go on." }

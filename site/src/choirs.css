@@ -25,3 +25,5 @@
 
 /* The button covers its whole row. */
 button.numeral::after { content: ""; position: absolute; inset: 0 }
+
+p { margin: 0; font-size: 0.8rem }

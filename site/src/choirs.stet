@@ -27,6 +27,7 @@ pub view Choirs() {
     if studio.tune.melody.is_silent() {
       <p class="muted">"Draw a line, and each choir will look for its way in."</p>
     } else {
+      <p class="muted">"Each is measured from the first. Pick a choir to see how it chose."</p>
       <ChoirTable/>
       <Ranking/>
     }
@@ -37,7 +38,7 @@ view ChoirTable() {
   live rows = List.filled_by(choir_count, choir => row_of(studio.round, choir))
   live columns = [
     data_table.column("choir", "Choir", sortable: false),
-    data_table.column("enters", "After choir I", sortable: false),
+    data_table.column("enters", "Enters", sortable: false),
     data_table.column("pitch", "Pitch", sortable: false),
     data_table.column("clashes", "Clashes", sortable: false, numeric: true),
   ]

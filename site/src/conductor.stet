@@ -96,6 +96,6 @@ pub type Presence = on_show | joined | next | waiting | absent
 pub fn presence_of(choir: Choir) -> Presence {
   joined = @performance?.choirs_singing else 0
   if choir < joined { return :joined }
-  if choir >= @choirs_wanted or studio.tune.melody.is_silent() { return :absent }
+  if choir >= @choirs_wanted { return :absent }
   if joined == 0 { :on_show } else if choir == joined { :next } else { :waiting }
 }

@@ -14,6 +14,7 @@ test "a stroke becomes notes, the eraser makes rests, and each can be undone" {
   draw(tab, [(0, 1), (4, 5), (7, 2)])
   expect shows_line(tab, "12345432")
   tab.click("Erase")
+  expect tab.is_visible("Drag over the gold line to leave a silence.")
   draw(tab, [(2, 8), (3, 8)])
   expect shows_line(tab, "12--5432")
 
@@ -33,6 +34,7 @@ test "Escape abandons a stroke" {
   tab.pointer_down()
   point_to(tab, 2, 4)
   expect shows_line(tab, "444")
+  expect tab.is_visible("Let go, and the choirs will learn it")
   tab.press("escape")
   point_to(tab, 5, 4)
   tab.pointer_up()
