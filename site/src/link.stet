@@ -10,13 +10,14 @@ import ./studio
 
 task follow_tune {
   open_link()
+  var written = (studio.tune, conductor.tempo)
   loop {
-    (tune, tempo) = (studio.tune, conductor.tempo)
-    await until studio.tune != tune or conductor.tempo != tempo
-
-    // A browser limits how often the address may change, and a slider could reach that limit.
-    if studio.tune == tune { await sleep(400ms) }
+    await until (studio.tune, conductor.tempo) != written
+    written = (studio.tune, conductor.tempo)
     write_address()
+
+    // A browser limits how often the address may change, and a slider or a held key is faster.
+    await sleep(400ms)
   }
 }
 
