@@ -85,6 +85,15 @@ async function listen(send) {
   await expectSoon("a pause is silent", `peak() < 0.001 && ear.context.state === "suspended"`);
   await run(`button("Sing").click()`);
   await expectSoon("the choir comes back", `peak() > 0.1`);
+
+  // A page that's served without https has no audio thread.
+  const source = "delete BaseAudioContext.prototype.audioWorklet";
+  await send("Page.addScriptToEvaluateOnNewDocument", { source }, sessionId);
+  await send("Page.reload", {}, sessionId);
+  await expectSoon("the page loads again", `Boolean(button("Sing"))`);
+  await run(`button("Sing").click()`);
+  await expectSoon("it explains the silence", `document.body.textContent.includes("can't be heard")`);
+  await expectSoon("the round goes on", `document.body.textContent.includes("40 voices are singing")`);
 }
 
 const profile = await mkdtemp(join(tmpdir(), "forty-voices-"));

@@ -18,3 +18,8 @@ test "the page fits its window while the beam goes around" {
     expect not tab.overflows_horizontally(css("html"))
   }
 }
+
+test "the page survives being used at random" {
+  set_time_limit(240s)
+  open_tab("/").run_random_steps(60)
+}
