@@ -32,6 +32,8 @@ test "picking a choir shows what it chose from, and marks its clashes" {
   expect tab.attribute(css(".square.best"), "transform") == "translate(114 170)"
   expect tab.texts(css(".taken")) == ["taken by choir II", "taken by choir III"]
   expect tab.attribute(css(".taken.choir-1"), "y") == "76"
+  expect tab.texts(css(".axis[x='133']")) == ["↓1"] and tab.texts(css(".axis[y='178']")) == ["10"]
+  expect has_style(tab, ".square.best", "--harshness: 0%")
   expect tab.count(css(".marked.choir-3")) == 1
 
   tab.click("Choir VII")

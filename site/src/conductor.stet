@@ -76,11 +76,7 @@ action keep_time() {
   await until speaker.status != :not_ready
   var due = Clock.monotonic()
   while @performance is some(current) {
-    speaker.sing(Cue {
-      chord: current.chord(),
-      choirs: current.choirs_singing,
-      seconds: @tick_seconds,
-    })
+    speaker.sing(Cue(current, @tick_seconds))
 
     now = Clock.monotonic()
     if now - due > longest_catch_up { due = now }

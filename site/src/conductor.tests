@@ -70,6 +70,10 @@ test "the round goes on while the line is redrawn" {
   wait(2s)
   expect shows_line(tab, "87654321666666--44445577553333--")
   expect caption(tab)[0] == "40 voices are singing" and has_style(tab, ".beam", "rotate: 225deg")
+
+  // Back at the top, the lead sings the new first note, on the outermost ring.
+  wait(6s)
+  expect has_style(tab, ".spark.choir-0", "-348px")
 }
 
 test "choirs can be sent away, and the round can start again" {
@@ -79,6 +83,7 @@ test "choirs can be sent away, and the round can start again" {
   tab.type("Choirs", "2")
   wait(20s)
   expect caption(tab)[0] == "10 voices are singing"
+  expect tab.count(css(".gallery.absent")) == 6
   tab.click("Start again from one choir")
   tab.click("Start again from one choir")
   wait(1250ms)

@@ -41,9 +41,20 @@ test "Escape abandons a stroke" {
   expect shows_line(tab, "")
 }
 
-test "a press on the singers draws nothing" {
+test "an undo in the middle of a stroke abandons it" {
+  tab = open_blank_ceiling()
+  draw(tab, [(0, 1)])
+  point_to(tab, 5, 4)
+  tab.pointer_down()
+  tab.press("ctrl+z")
+  tab.pointer_up()
+  expect shows_line(tab, "")
+}
+
+test "a press on the singers draws nothing, and nor does the right button" {
   tab = open_blank_ceiling()
   draw(tab, [(3, 17), (5, 4)])
+  tab.right_click(css("#ceiling"))
   expect shows_line(tab, "")
 }
 

@@ -2,7 +2,7 @@
 import math { tau, pi }
 import random
 import ./hall { Hall }
-import ./performance { ChoirCount }
+import ./performance { ChoirCount, Performance }
 import ./round { choir_count }
 import ./singer { Singer }
 import ./voices { Chord, Voice, choir_of, part_of, voice_count }
@@ -11,6 +11,15 @@ import ./vowels { Waves, samples_in }
 
 // What to sing for one tick, and how long that lasts.
 pub data Cue { chord: Chord, choirs: ChoirCount, seconds: F64 }
+
+pub fn Cue.new(performance: Performance, seconds: F64) -> Cue {
+  // Nobody sings who wasn't counted when the power was shared out.
+  claim every voice in 0..voice_count {
+    result.chord[voice] is none or choir_of(voice) < result.choirs
+  }
+
+  Cue { chord: performance.chord(), choirs: performance.choirs_singing, seconds }
+}
 
 // The page's timers are uneven, so the singers stay a little behind them and keep their own time.
 const usual_lag = samples_in(0.06)

@@ -23,11 +23,7 @@ test "from five voices to forty, the choir can be heard and doesn't need the lim
   round = Round(each(Song.evensong.tune(), Song.tallis.tune(), tune_of("5".repeat(32))))
   var performance = Performance(round), synth = Synth(), full_ticks = 0
   while full_ticks < 32 {
-    synth.schedule(Cue {
-      chord: performance.chord(),
-      choirs: performance.choirs_singing,
-      seconds: 0.3,
-    })
+    synth.schedule(Cue(performance, 0.3))
 
     heard = listen(edit synth, 0.3)
     expect 0.04 < loudness(heard) < 0.3
