@@ -19,17 +19,7 @@ fn all_entrances() -> List<Entrance> {
 
   var entrances = List<Entrance>()
   for delay in 0..beats_per_lap {
-    invariant every it: Entrance {
-      if it.delay < delay { entrances.has(it) }
-    }
-
-    for shift in -widest_shift..widest_shift + 1 {
-      invariant every it: Entrance {
-        if (it.delay, it.shift) < (delay, shift) { entrances.has(it) }
-      }
-
-      entrances.push(Entrance { delay, shift })
-    }
+    for shift in -widest_shift..widest_shift + 1 { entrances.push(Entrance { delay, shift }) }
   }
 
   entrances

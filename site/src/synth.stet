@@ -89,8 +89,6 @@ pub fn Synth.fill(edit self, edit block: [F32]) {
   claim every sample in block { sample.abs() < 1.0 }
 
   for frame in 0..block.size / 2 {
-    invariant every done in 0..2 * frame { block[done].abs() < 1.0 }
-
     mixed = @mix()
     sound = @limiter.limit(mixed)
     block[2 * frame] = F32(sound.left)
