@@ -1,6 +1,7 @@
 // Tries every way that a new choir could come in, and ranks them by how much they clash.
 import ./melody { Melody, beats_per_lap, place_of, ticks_per_beat, ticks_per_lap }
 import ./scale { Scale, is_clash }
+import ./theory { lap_clashes }
 
 // How far a choir is behind the first. It counts beats, so an entrance can't fall between two.
 pub type Delay = Int where 0 <= it < beats_per_lap
@@ -32,25 +33,25 @@ pub fn allows_shift(scale: Scale, shift: Shift) -> Bool {
 
 // Each choir has a beat to itself.
 pub fn Tune.is_available(self, entrance: Entrance, singing: [Entrance]) -> Bool {
+  claim result == theory.is_available(@scale, entrance, singing)
+
   allows_shift(@scale, entrance.shift) and singing.all(other => other.delay != entrance.delay)
 }
 
 // The step that a choir sings at this tick, or none during a rest.
 pub fn Tune.step_at(self, entrance: Entrance, tick: Int) -> Int? {
+  claim result == theory.copy_step(self, entrance, tick)
+
   step = try @melody.steps[place_of(tick - entrance.delay * ticks_per_beat)]
   step + entrance.shift
 }
 
 pub fn Tune.clash_at(self, a: Entrance, b: Entrance, tick: Int) -> Bool {
+  claim result == theory.copies_clash(self, a, b, tick)
+
   step_a = @step_at(a, tick) else return false
   step_b = @step_at(b, tick) else return false
   is_clash(@scale.pitch(step_a), @scale.pitch(step_b))
-}
-
-// One clash is one tick of the lap at which the new choir clashes with one that's singing.
-pub spec fn lap_clashes(tune: Tune, entrance: Entrance, singing: [Entrance]) -> Int {
-  range_list(0, ticks_per_lap)
-    .sum(tick => singing.count(other => tune.clash_at(entrance, other, tick)))
 }
 
 pub fn Tune.count_clashes(self, entrance: Entrance, singing: [Entrance]) -> Int {

@@ -1,5 +1,6 @@
 // A tune, arranged for all the choirs.
-import ./entrances { Entrance, Trial, Tune, lap_clashes }
+import ./entrances { Entrance, Trial, Tune }
+import ./theory { is_available, lap_clashes }
 
 pub const choir_count = 8
 
@@ -10,8 +11,8 @@ pub type Choir = Int where 0 <= it < choir_count
 pub const lead = Entrance { delay: 0, shift: 0 }
 
 spec fn is_best(tune: Tune, chosen: Entrance, singing: [Entrance]) -> Bool {
-  tune.is_available(chosen, singing) and every other: Entrance {
-    if tune.is_available(other, singing) {
+  is_available(tune.scale, chosen, singing) and every other: Entrance {
+    if is_available(tune.scale, other, singing) {
       lap_clashes(tune, chosen, singing) <= lap_clashes(tune, other, singing)
     }
   }
@@ -57,5 +58,7 @@ pub fn Round.ranking(self, choir: Choir) -> List<Trial> {
 
 // How often in a lap this choir clashes with those that joined before it.
 pub fn Round.clashes(self, choir: Choir) -> Int {
+  claim result == lap_clashes(@tune, @entrances[choir], @entrances[..choir])
+
   @tune.count_clashes(@entrances[choir], @entrances[..choir])
 }

@@ -1,5 +1,6 @@
 // What the words in the rules mean, for the claims to use. It's written apart from the code, and
 // takes none of its functions or numbers, so that one slip can't change both.
+import ./entrances { Delay, Entrance, Shift, Tune }
 import ./scale { Scale }
 
 // One octave of each mood, from the lowest ring up. Home is the fourth note: A flat or G.
@@ -24,3 +25,40 @@ pub proof fn a_step_up_is_higher(scale: Scale, step: Int) {
 
 // A unison, a third, a fourth, a fifth or a sixth, with any number of octaves added.
 pub spec fn is_consonant(a: Int, b: Int) -> Bool { (a - b).abs() % 12 is 0 | 3 | 4 | 5 | 7 | 8 | 9 }
+
+// A choir comes in on a beat of its own, and is shifted by at most three steps, or two in the Open
+// mood.
+pub spec fn is_available(scale: Scale, entrance: Entrance, singing: [Entrance]) -> Bool {
+  widest = if scale == :open { 2 } else { 3 }
+  -widest <= entrance.shift <= widest and every other in singing { other.delay != entrance.delay }
+}
+
+// A claim about every Entrance would say less if that type were narrowed.
+pub proof fn no_entrance_is_left_out(delay: Int, shift: Int) {
+  claim (Delay.of(delay) is not none) == (0 <= delay <= 15)
+  claim (Shift.of(shift) is not none) == (-3 <= shift <= 3)
+}
+
+// The step that a copy of the line is on, so many half beats after the top of the dome.
+pub spec fn copy_step(tune: Tune, entrance: Entrance, tick: Int) -> Int? {
+  drawn = try tune.melody.steps[(tick - 2 * entrance.delay).floor_mod(32)]
+  drawn + entrance.shift
+}
+
+pub spec fn copy_pitch(tune: Tune, entrance: Entrance, tick: Int) -> Int? {
+  pitch(tune.scale, try copy_step(tune, entrance, tick))
+}
+
+// A rest clashes with nothing.
+pub spec fn is_clash(a: Int?, b: Int?) -> Bool {
+  (a, b) is (some(x), some(y)) and not is_consonant(x, y)
+}
+
+pub spec fn copies_clash(tune: Tune, a: Entrance, b: Entrance, tick: Int) -> Bool {
+  is_clash(copy_pitch(tune, a, tick), copy_pitch(tune, b, tick))
+}
+
+// One clash is one tick of the lap at which the new choir clashes with one that's singing.
+pub spec fn lap_clashes(tune: Tune, entrance: Entrance, singing: [Entrance]) -> Int {
+  range_list(0, 32).sum(tick => singing.count(other => copies_clash(tune, entrance, other, tick)))
+}
