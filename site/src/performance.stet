@@ -61,8 +61,7 @@ pub fn Performance.beats_until(self, entrance: Entrance) -> Int {
 
 pub fn Performance.chord(self) -> Chord {
   claim every voice in 0..voice_count {
-    result[voice]
-      == if choir_of(voice) < @choirs_singing { tone_at(@round, voice, @now) } else { none }
+    result[voice] == if voice < 5 * @choirs_singing { tone_at(@round, voice, @now) } else { none }
   }
 
   var chord = silence

@@ -1,7 +1,9 @@
 // What the words in the rules mean, for the claims to use. It's written apart from the code, and
 // takes none of its functions or numbers, so that one slip can't change both.
 import ./entrances { Delay, Entrance, Shift, Tune }
+import ./melody { Melody }
 import ./scale { Scale }
+import ./voices { Tone }
 
 // One octave of each mood, from the lowest ring up. Home is the fourth note: A flat or G.
 spec fn lowest_octave(scale: Scale) -> [Int] {
@@ -48,6 +50,20 @@ pub spec fn copy_step(tune: Tune, entrance: Entrance, tick: Int) -> Int? {
 pub spec fn copy_pitch(tune: Tune, entrance: Entrance, tick: Int) -> Int? {
   pitch(tune.scale, try copy_step(tune, entrance, tick))
 }
+
+// A note begins wherever the line changes, and at the top of the dome.
+pub spec fn begins_note(melody: Melody, place: Int) -> Bool {
+  place == 0 or melody.steps.get(place) != melody.steps.get(place - 1)
+}
+
+// Of each five voices, two sing an octave up and one an octave down.
+pub spec fn semitones_above_choir(voice: Int) -> Int { [12, 12, 0, 0, -12][voice.floor_mod(5)] }
+
+pub spec fn voice_pitch(tune: Tune, entrance: Entrance, voice: Int, tick: Int) -> Int? {
+  (try copy_pitch(tune, entrance, tick)) + semitones_above_choir(voice)
+}
+
+pub spec fn pitch_of(tone: Tone?) -> Int? { (try tone).pitch }
 
 // A rest clashes with nothing.
 pub spec fn is_clash(a: Int?, b: Int?) -> Bool {

@@ -1,6 +1,7 @@
 // What each of the forty voices sings. The five in a choir share an entrance, and sing in octaves.
 import ./melody { Melody, Place, place_of, ticks_per_beat, ticks_per_lap }
 import ./round { Choir, Round, choir_count }
+import ./theory
 
 pub table Part | octave: Int {
   soprano      | 1
@@ -35,6 +36,9 @@ fn syllable_at(melody: Melody, place: Place) -> Syllable {
 }
 
 pub fn tone_at(round: Round, voice: Voice, now: Place) -> Tone? {
+  claim theory.pitch_of(result)
+    == theory.voice_pitch(round.tune, round.entrances[voice / 5], voice, now)
+
   tune = round.tune
   entrance = round.entrances[choir_of(voice)]
   step = try tune.step_at(entrance, now)
@@ -50,12 +54,12 @@ pub fn tone_at(round: Round, voice: Voice, now: Place) -> Tone? {
 // doesn't depend on where it has got to.
 pub proof fn every_voice_sings_the_line(round: Round, voice: Voice, place: Place) {
   spec tune = round.tune
-  spec entrance = round.entrances[choir_of(voice)]
-  spec shift = entrance.shift + part_of(voice).octave * tune.scale.steps_per_octave()
-  spec sung = tone_at(round, voice, (entrance.delay * ticks_per_beat + place) % ticks_per_lap)
+  spec entrance = round.entrances[voice / 5]
+  spec sung = tone_at(round, voice, (2 * entrance.delay + place) % 32)
   claim (sung is none) == (tune.melody.steps[place] is none)
   claim if (sung, tune.melody.steps[place]) is (some(tone), some(step)) {
-    tone.pitch == tune.scale.pitch(step + shift)
-      and tone.starts_note == tune.melody.starts_note(place)
+    tone.pitch
+        == theory.pitch(tune.scale, step + entrance.shift) + theory.semitones_above_choir(voice)
+      and tone.starts_note == theory.begins_note(tune.melody, place)
   }
 }
