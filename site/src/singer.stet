@@ -72,7 +72,12 @@ pub fn Singer.new(edit rng: Rng) -> Singer {
   Singer { habits, phase: rng.float(), seconds: 10.0 * rng.float() }
 }
 
+// The pitch and the level that a singer is moving toward.
+pub spec fn Singer.aim(self) -> (F64, F64) { (@wanted_pitch, @wanted_level) }
+
 pub fn Singer.sing(edit self, tone: Tone, level: F64) {
+  claim identical(@aim(), (F64(tone.pitch), level))
+
   @wanted_pitch = F64(tone.pitch)
 
   // After a rest, there's no note to slide from.
@@ -87,6 +92,8 @@ pub fn Singer.sing(edit self, tone: Tone, level: F64) {
 pub fn Singer.rest(edit self) { @wanted_level = 0.0 }
 
 pub fn Singer.next_sample(edit self, waves: Waves) -> F64 {
+  claim identical(@aim(), old @aim())
+
   if @wanted_level == 0.0 and @level < 1e-6 { return 0.0 }
   if @samples_to_tuning == 0 { @retune() }
   @samples_to_tuning -= 1

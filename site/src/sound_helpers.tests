@@ -14,3 +14,16 @@ pub fn strength_at(samples: [F64], hertz: F64) -> F64 {
 
   x.hypot(y) / F64(samples.size)
 }
+
+// Tuning is worked out afresh here, from middle C, so that a slip in `hertz_of` is heard.
+pub fn strength_of_pitch(samples: [F64], pitch: Int) -> F64 {
+  strength_at(samples, 261.626 * (1.059463).pow(F64(pitch - 60)))
+}
+
+// Whether this pitch stands out from the semitones on either side.
+pub fn has_pitch(samples: [F64], pitch: Int) -> Bool {
+  beside = max(strength_of_pitch(samples, pitch - 1), strength_of_pitch(samples, pitch + 1))
+  strength_of_pitch(samples, pitch) > 3.0 * beside
+}
+
+pub fn both_ears(samples: [F64]) -> List<F64> { samples.chunks(2).map(frame => frame[0] + frame[1]) }

@@ -35,6 +35,18 @@ pub type Synth {
   next_cue: Cue? = none,
   samples_left_in_cue: Int = 0,
 }
+  claim @seats.size == 40
+
+// Each singer aims at its own tone's pitch, with its share of the power, or else at silence.
+spec fn are_singing(seats: [Seat], cue: Cue) -> Bool {
+  every voice, seat in seats {
+    (pitch, level) = seat.singer.aim()
+    match cue.chord[voice] {
+      some(tone) => pitch == F64(tone.pitch) and identical(level, voice_power(cue.choirs).sqrt())
+      none => level == 0.0
+    }
+  }
+}
 
 // A choir is heard from the side of the dome where it's drawn.
 fn balance_of(voice: Voice) -> Stereo {
@@ -55,11 +67,15 @@ pub fn Synth.new() -> Synth {
 
 // A cue begins just as the last one ends, unless it comes too late for that, or far too early.
 pub fn Synth.schedule(edit self, cue: Cue) {
+  claim identical(@next_cue, some(cue)) and identical(@seats, old @seats)
+
   if not (0 < @samples_left_in_cue <= longest_lag) { @samples_left_in_cue = usual_lag }
   @next_cue = cue
 }
 
 fn Synth.begin(edit self, cue: Cue) {
+  claim are_singing(@seats, cue)
+
   @samples_left_in_cue = samples_in(cue.seconds)
   level = voice_power(cue.choirs).sqrt()
   for voice, edit seat in @seats {
@@ -68,6 +84,15 @@ fn Synth.begin(edit self, cue: Cue) {
 }
 
 fn Synth.mix(edit self) -> Stereo {
+  // All forty take up a cue on the same sample, and keep to it until the next.
+  claim if old @samples_left_in_cue == 0 and old @next_cue is some(cue) {
+    are_singing(@seats, cue)
+  } else {
+    every voice, seat in @seats {
+      identical(seat.singer.aim(), (old @seats)[voice].singer.aim())
+    }
+  }
+
   if @samples_left_in_cue == 0 and @next_cue.take() is some(cue) { @begin(cue) }
   if @samples_left_in_cue > 0 { @samples_left_in_cue -= 1 }
 

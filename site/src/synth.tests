@@ -2,7 +2,7 @@ import ./helpers { tune_of }
 import ./performance { Performance }
 import ./round { Round }
 import ./songbook { Song }
-import ./sound_helpers { loudness }
+import ./sound_helpers { both_ears, has_pitch, loudness }
 import ./voices { Tone, silence }
 
 fn listen(edit synth: Synth, seconds: F64) -> List<F64> {
@@ -11,10 +11,31 @@ fn listen(edit synth: Synth, seconds: F64) -> List<F64> {
   block.map(sample => F64(sample))
 }
 
-fn solo(voice: Voice) -> Cue {
+fn solo(voice: Voice, pitch: Int = 60) -> Cue {
   var chord = silence
-  chord[voice] = Tone { pitch: 60, syllable: :al, starts_note: true }
+  chord[voice] = Tone { pitch, syllable: :al, starts_note: true }
   Cue { chord, choirs: 8, seconds: 0.5 }
+}
+
+test "each of the forty voices is heard at the pitch that it's given" {
+  fresh = Synth()
+  for voice in 0..40 {
+    var synth = copy fresh
+    synth.schedule(solo(voice, pitch: 45 + voice))
+    expect has_pitch(both_ears(listen(edit synth, 0.5)), 45 + voice)
+  }
+}
+
+// These are the 39 ms before the first echo, in which a voice swells to 0.375 of its level on
+// average. Its power is a fortieth of 0.028, between two ears, which makes a loudness of 0.007.
+test "each of the forty voices is heard with a fortieth of the power" {
+  fresh = Synth()
+  for voice in 0..40 {
+    var synth = copy fresh
+    synth.schedule(solo(voice, pitch: 81))
+    expect loudness(listen(edit synth, 0.06)) == 0.0
+    expect loudness(listen(edit synth, 0.039)).is_near(0.007, 0.0003)
+  }
 }
 
 // The worst case is the last, where all forty hold one note.
