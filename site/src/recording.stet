@@ -4,17 +4,31 @@ import ./melody { ticks_per_beat, ticks_per_lap }
 import ./performance { ChoirCount, Performance }
 import ./round { Round }
 import ./synth { Cue, Synth }
-import ./voices { Chord, choir_of, silence, voice_count }
+import ./voices { Chord, choir_of, silence, tone_at, voice_count }
 import ./vowels { sample_rate, samples_in }
 
 const channels = 2
 const bytes_per_sample = 2
 
+spec fn is_part_of(round: Round, choirs: ChoirCount, tick: Int, chord: Chord) -> Bool {
+  every voice in 0..40 {
+    chord[voice] is none
+      or (voice < 5 * choirs and chord[voice] == tone_at(round, voice, tick.floor_mod(32)))
+  }
+}
+
 // The choirs join, and sing a lap together. Then each stops at the end of its line, as a round
 // does.
 fn score(round: Round, choirs: ChoirCount) -> List<Chord> {
+  // A voice sings its own part of the round or nothing, and only if its choir is wanted.
+  claim every tick, chord in result { is_part_of(round, choirs, tick, chord) }
+
   var performance = Performance(round), chords = List<Chord>(), ticks_together = 0
   while ticks_together < ticks_per_lap {
+    invariant every tick, chord in chords { is_part_of(round, choirs, tick, chord) }
+    invariant performance.round == round and performance.now == chords.size % 32
+    invariant performance.choirs_singing <= choirs
+
     chords.push(performance.chord())
     if performance.choirs_singing == choirs { ticks_together += 1 }
     performance.advance(round, choirs)
@@ -22,6 +36,10 @@ fn score(round: Round, choirs: ChoirCount) -> List<Chord> {
 
   var has_finished = [false; voice_count]
   for _ in 0..ticks_per_lap {
+    invariant every tick, chord in chords { is_part_of(round, choirs, tick, chord) }
+    invariant performance.round == round and performance.now == chords.size % 32
+    invariant performance.choirs_singing <= choirs
+
     var chord = performance.chord()
     for voice in 0..voice_count {
       if performance.now == round.entrances[choir_of(voice)].delay * ticks_per_beat {
@@ -40,8 +58,8 @@ fn score(round: Round, choirs: ChoirCount) -> List<Chord> {
 }
 
 pub fn record(round: Round, choirs: ChoirCount, tick_seconds: F64) -> List<u8> {
-  var cues = score(round, choirs).map(chord => Cue { chord, choirs, seconds: tick_seconds })
-  cues.push(Cue { chord: silence, choirs, seconds: decay_seconds })
+  var cues = score(round, choirs).map(chord => Cue.for_chord(chord, choirs, tick_seconds))
+  cues.push(Cue.rest(decay_seconds))
 
   var synth = Synth(), samples = List<u8>()
   for cue in cues {

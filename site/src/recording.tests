@@ -1,5 +1,6 @@
 import test_tabs { becomes_true, open_tab }
 import ./entrances { Tune }
+import ./helpers { tune_of }
 import ./sound_helpers { loudness, strength_at }
 
 test "every voice in a recording sings the whole line, a whole number of times" (
@@ -16,6 +17,18 @@ test "every voice in a recording sings the whole line, a whole number of times" 
       expect sung > 0 and sung % line_ticks == 0
     }
   }
+}
+
+fn samples_of(file: [u8]) -> List<F64> {
+  file[44..].chunks(2).map(bytes => F64(i16.wrap(bytes.le16(0) else 0)) / 32768.0)
+}
+
+// The last choir joins after 14 ticks, and the first stops after 64.
+test "forty voices are recorded loud enough, and without the limiter" {
+  set_time_limit(120s)
+  samples = samples_of(record(Round(tune_of("5".repeat(32))), 8, 0.3))
+  expect samples.all(sample => sample.abs() < 0.88)
+  for tick in samples.chunks(2 * 9600).list()[15..64] { expect 0.07 < loudness(tick) < 0.3 }
 }
 
 // The line is a second of G and a second of A, which the tenors sing at 196 and 220 hertz.

@@ -26,4 +26,6 @@ pub fn has_pitch(samples: [F64], pitch: Int) -> Bool {
   strength_of_pitch(samples, pitch) > 3.0 * beside
 }
 
-pub fn both_ears(samples: [F64]) -> List<F64> { samples.chunks(2).map(frame => frame[0] + frame[1]) }
+pub fn both_ears(samples: [F64]) -> List<F64> {
+  samples.chunks(2).map(frame => frame[0] + frame[1])
+}

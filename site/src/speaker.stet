@@ -2,7 +2,6 @@
 import browser
 import sound
 import ./synth { Cue, Synth }
-import ./voices { silence }
 import ./vowels { sample_rate }
 
 pub type Status = not_ready | ready | unavailable
@@ -35,7 +34,7 @@ pub action hush() {
   restart if running
 
   context = @audio else return
-  sing(Cue { chord: silence, choirs: 1, seconds: 0.0 })
+  sing(Cue.rest(0.0))
   await sleep(5s)
   await context.suspend() catch _ { @status = :unavailable }
 }

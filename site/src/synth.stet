@@ -5,20 +5,37 @@ import ./hall { Hall }
 import ./performance { ChoirCount, Performance }
 import ./round { choir_count }
 import ./singer { Singer }
-import ./voices { Chord, Voice, choir_of, part_of, voice_count }
+import ./voices { Chord, Voice, choir_of, part_of, silence, voice_count }
 import ./volume { Limiter, Stereo, voice_power }
 import ./vowels { Waves, samples_in }
 
 // What to sing for one tick, and how long that lasts.
-pub data Cue { chord: Chord, choirs: ChoirCount, seconds: F64 }
+pub type Cue {
+  pub readonly chord: Chord,
+  pub readonly choirs: ChoirCount,
+  pub readonly seconds: F64,
+}
+  // Nobody sings who wasn't counted when the power was shared out.
+  claim every voice in 5 * @choirs..40 { @chord[voice] is none }
 
 pub fn Cue.new(performance: Performance, seconds: F64) -> Cue {
-  // Nobody sings who wasn't counted when the power was shared out.
-  claim every voice in 0..voice_count {
-    result.chord[voice] is none or choir_of(voice) < result.choirs
-  }
+  claim result.chord == performance.chord() and result.choirs == performance.choirs_singing
+  claim identical(result.seconds, seconds)
 
   Cue { chord: performance.chord(), choirs: performance.choirs_singing, seconds }
+}
+
+pub fn Cue.for_chord(chord: Chord, choirs: ChoirCount, seconds: F64) -> Cue {
+  proved require every voice in 5 * choirs..40 { chord[voice] is none }
+
+  Cue { chord, choirs, seconds }
+}
+
+pub fn Cue.rest(seconds: F64) -> Cue { Cue { chord: silence, choirs: 1, seconds } }
+
+// Whoever makes a cue, its voices together never have more power than the whole choir.
+pub proof fn no_cue_is_too_loud(cue: Cue) {
+  claim F64(cue.chord.count(tone => tone is not none)) * voice_power(cue.choirs) <= 0.029
 }
 
 // The page's timers are uneven, so the singers stay a little behind them and keep their own time.
