@@ -15,9 +15,11 @@ pub fn strength_at(samples: [F64], hertz: F64) -> F64 {
   x.hypot(y) / F64(samples.size)
 }
 
-// Tuning is worked out afresh here, from middle C, so that a slip in `hertz_of` is heard.
+// Tuning is worked out afresh here, from middle C, so that a slip in `hertz_of` is heard. Vibrato
+// spreads a note unevenly over a band, so this listens to a quarter of a semitone on each side.
 pub fn strength_of_pitch(samples: [F64], pitch: Int) -> F64 {
-  strength_at(samples, 261.626 * (1.059463).pow(F64(pitch - 60)))
+  band = List.filled_by(11, i => F64(pitch - 60) + 0.05 * F64(i - 5))
+  loudness(band.map(semitones => strength_at(samples, 261.626 * (1.059463).pow(semitones))))
 }
 
 // Whether this pitch stands out from the semitones on either side.
