@@ -3,6 +3,11 @@ import ./keyboard
 import ./choirs { Choirs }
 import ./controls { Controls }
 import ./dome { Dome }
+import ./conductor
+import ./speaker
+
+// Every note that's played comes from the conductor, whose claims say which those are.
+claim never uses speaker.sing except [conductor.keep_time, speaker.hush]
 
 view Page() {
   <main class="dark" on.keydown={keyboard.press_on_page(event)}>

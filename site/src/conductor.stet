@@ -73,6 +73,19 @@ const longest_catch_up = 100ms
 action keep_time() {
   restart if running
 
+  // No tick goes by without a cue.
+  claim before Performance.advance(_, _, _) {
+    speaker.sing called and after Performance.advance returned _ { speaker.sing called }
+  }
+
+  // Each cue is what the performance is singing at that moment, and lasts for a tick.
+  claim before speaker.sing(cue) {
+    @performance is some(sung)
+      and cue.chord == sung.chord()
+      and cue.choirs == sung.choirs_singing
+      and identical(cue.seconds, @tick_seconds)
+  }
+
   await until speaker.status != :not_ready
   var due = Clock.monotonic()
   while @performance is some(current) {

@@ -100,3 +100,34 @@ test "a blank ceiling stops the choir, and the first stroke starts it" {
   draw(tab, [(0, 2), (5, 2)])
   expect caption(tab)[0] == "5 voices are singing" and open_mouths(tab) == 5
 }
+
+test "a pause in either half of a beat ends on the next whole one" {
+  set_time_limit(120s)
+  tab = start_singing()
+  wait(each(1s, 1500ms))
+  tab.click("Pause")
+  tab.click("Sing")
+  expect has_style(tab, ".beam", "rotate: 45deg")
+}
+
+// The beam turns by 11.25 degrees a tick. At 110 beats a minute, 22 ticks take just six seconds.
+test "the ticks are evenly spaced, and follow a change of tempo" {
+  set_time_limit(120s)
+  tab = start_singing()
+  tab.type("Tempo", "110")
+
+  // The first tick waits for the audio thread, so this times the rest from the second.
+  for _ in 0..500 {
+    if not has_style(tab, ".beam", "rotate: 0deg") { break }
+    wait(4ms)
+  }
+
+  // It looks 5 ms before each is due, and 5 ms after.
+  wait(3ms)
+  for tick in 1..=22 {
+    wait(Duration.from_ms(6000 * tick / 22 - 6000 * (tick - 1) / 22 - 10))
+    expect has_style(tab, ".beam", "rotate: {11.25 * F64(tick)}deg")
+    wait(10ms)
+    expect has_style(tab, ".beam", "rotate: {11.25 * F64(tick + 1)}deg")
+  }
+}
