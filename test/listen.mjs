@@ -12,9 +12,13 @@ import { setTimeout as sleep } from "node:timers/promises";
 
 // This runs in the page before its own script, and taps whatever is connected to the loudspeaker.
 function installEar() {
+  window.tape = [];
   const connect = AudioNode.prototype.connect;
   AudioNode.prototype.connect = function (target) {
     window.ear = connect.call(this, new AnalyserNode(this.context, { fftSize: 16384, smoothingTimeConstant: 0 }));
+    window.recorder = this.context.createScriptProcessor(16384, 1, 1);
+    recorder.onaudioprocess = ({ inputBuffer }) => tape.push(...inputBuffer.getChannelData(0));
+    connect.call(connect.call(this, recorder), target);
     return connect.call(this, target);
   };
   window.peak = () => {
@@ -28,6 +32,50 @@ function installEar() {
     return bins[Math.round((hertz * ear.fftSize) / ear.context.sampleRate)];
   };
   window.button = (text) => [...document.querySelectorAll("button")].find((it) => it.textContent.trim() === text);
+  window.slide = (label, value) =>
+    Object.assign(document.querySelector(`input[aria-label=${label}]`), { value }).dispatchEvent(
+      new Event("input", { bubbles: true }),
+    );
+}
+
+const sampleRate = 32000;
+
+// How much of this pitch the samples have, in a band that's wide enough for a singer's vibrato.
+function strengthOf(pitch, samples) {
+  const strengths = [-0.2, -0.1, 0, 0.1, 0.2].map((detuning) => {
+    const turn = (2 * Math.PI * 440 * 2 ** ((pitch + detuning - 69) / 12)) / sampleRate;
+    const faded = samples.map((sample, i) => sample * Math.sin((Math.PI * i) / samples.length));
+    const along = (wave) => faded.reduce((total, sample, i) => total + sample * wave(turn * i), 0);
+    return Math.hypot(along(Math.cos), along(Math.sin));
+  });
+  return Math.hypot(...strengths);
+}
+
+// Where a sound begins, after a quarter of a second or more of quiet.
+function phraseStarts(samples) {
+  const starts = [];
+  let lastLoud = -Infinity;
+  samples.forEach((sample, i) => {
+    if (Math.abs(sample) < 0.01) return;
+    if (i - lastLoud > sampleRate / 4) starts.push(i);
+    lastLoud = i;
+  });
+  return starts;
+}
+
+// Whether each pitch comes in on its own tick and in tune, with nothing an octave below it.
+function hasPhrase(samples, pitches, tickSeconds) {
+  const size = tickSeconds * sampleRate;
+  return phraseStarts(samples)
+    .filter((start) => start + pitches.length * size <= samples.length)
+    .map((start) => pitches.map((_, tick) => samples.slice(start + tick * size, start + (tick + 1) * size)))
+    .some((ticks) =>
+      pitches.every((pitch, tick) => {
+        const wrong = [pitch - 12, pitch - 1, pitch + 1].map((other) => strengthOf(other, ticks[tick]));
+        const early = strengthOf(pitch, ticks[tick - 1] ?? []);
+        return strengthOf(pitch, ticks[tick]) > 3 * Math.max(early, ...wrong);
+      }),
+    );
 }
 
 async function serveSite() {
@@ -61,7 +109,7 @@ async function listen(send) {
   const { targetId } = await send("Target.createTarget", { url: "about:blank" });
   const { sessionId } = await send("Target.attachToTarget", { targetId, flatten: true });
   const run = async (expression) =>
-    (await send("Runtime.evaluate", { expression, userGesture: true }, sessionId))?.result.value;
+    (await send("Runtime.evaluate", { expression, userGesture: true, returnByValue: true }, sessionId))?.result.value;
   const expectSoon = async (what, condition) => {
     for (let tries = 0; !(await run(condition)); tries += 1) {
       assert(tries < 300, `It never happened that ${what}.`);
@@ -71,7 +119,21 @@ async function listen(send) {
 
   await send("Page.enable", {}, sessionId);
   await send("Page.addScriptToEvaluateOnNewDocument", { source: `(${installEar})()` }, sessionId);
-  await send("Page.navigate", { url: `${await serveSite()}/?line=${"3".repeat(32)}&tempo=110` }, sessionId);
+  const site = await serveSite();
+
+  // One choir sings a new note on every half beat, and this follows its bass. The phrase comes
+  // around every eight seconds, in case a busy machine makes the sound skip.
+  await send("Page.navigate", { url: `${site}/?line=${"345678----------".repeat(2)}&mood=open&tempo=60` }, sessionId);
+  await expectSoon("the phrase loads", `button("Open")?.ariaPressed === "true"`);
+  await run(`slide("Choirs", 1); button("Sing").click()`);
+  const deadline = Date.now() + 60_000;
+  for (let heard = []; !hasPhrase(heard, [44, 46, 48, 51, 53, 56], 0.5); ) {
+    assert(Date.now() < deadline, "The phrase was never heard whole, with each note in its own half beat.");
+    await sleep(2000);
+    heard = heard.concat(await run("tape.splice(0)"));
+  }
+
+  await send("Page.navigate", { url: `${site}/?line=${"3".repeat(32)}&tempo=110` }, sessionId);
   await expectSoon("the page loads", `Boolean(button("Sing"))`);
 
   await run(`button("Sing").click()`);
