@@ -30,8 +30,12 @@ pub fn Melody.starts_note(self, place: Place) -> Bool {
 }
 
 pub fn Melody.notes(self) -> List<Note> {
+  claim every note in result { 1 <= note.ticks <= ticks_per_lap - note.start }
+
   var notes = List<Note>()
   for place in 0..ticks_per_lap {
+    invariant every note in notes { 1 <= note.ticks <= place - note.start }
+
     step = @steps[place] else continue
     if @starts_note(place) {
       notes.push(Note { start: place, ticks: 1, step })

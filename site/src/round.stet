@@ -1,5 +1,5 @@
 // A tune, arranged for all the choirs.
-import ./entrances { Entrance, Trial, Tune }
+import ./entrances { Delay, Entrance, Trial, Tune }
 import ./theory { is_available, lap_clashes }
 
 pub const choir_count = 8
@@ -25,6 +25,7 @@ pub type Round { pub readonly tune: Tune, pub readonly entrances: List<Entrance>
 
 pub fn Round.new(tune: Tune) -> Round {
   claim result.tune == tune
+  claim never panics
 
   var entrances: List<Entrance> = [lead]
   for next in 1..choir_count {
@@ -38,9 +39,32 @@ pub fn Round.new(tune: Tune) -> Round {
 }
 
 // There are more beats than choirs, so some entrance is always available.
+proof fn some_beat_is_free(singing: [Entrance]) {
+  require singing.size < choir_count
+
+  claim any delay: Delay {
+    every other in singing { other.delay != delay }
+  }
+
+  if every delay in 0..16 {
+    singing.find_where(other => other.delay == delay) is not none
+  } {
+    pigeonhole_in_range(
+      range_list(0, 16),
+      delay => singing.find_where(other => other.delay == delay) else 0,
+      0,
+      singing.size,
+    )
+  }
+}
+
 fn best_entrance(tune: Tune, singing: [Entrance]) -> Entrance {
+  proved require singing.size < choir_count
+
   claim is_best(tune, result, singing)
 
+  proof some_beat_is_free(singing)
+  prove any delay: Delay { tune.is_available(Entrance { delay, shift: 0 }, singing) }
   tune.rank_entrances(singing)[0].entrance
 }
 

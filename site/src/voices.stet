@@ -2,6 +2,7 @@
 import ./melody { Melody, Place, place_of, ticks_per_beat, ticks_per_lap }
 import ./round { Choir, Round, choir_count }
 import ./theory
+import ./vowels { has_wave }
 
 pub table Part | octave: Int {
   soprano      | 1
@@ -36,6 +37,7 @@ fn syllable_at(melody: Melody, place: Place) -> Syllable {
 }
 
 pub fn tone_at(round: Round, voice: Voice, now: Place) -> Tone? {
+  claim never panics
   claim theory.pitch_of(result)
     == theory.voice_pitch(round.tune, round.entrances[voice / 5], voice, now)
 
@@ -62,4 +64,9 @@ pub proof fn every_voice_sings_the_line(round: Round, voice: Voice, place: Place
         == theory.pitch(tune.scale, step + entrance.shift) + theory.semitones_above_choir(voice)
       and tone.starts_note == theory.begins_note(tune.melody, place)
   }
+}
+
+// A pitch with no wave would panic on the audio thread, and silence the page until it's reloaded.
+pub proof fn every_tone_can_be_sung(round: Round, voice: Voice, now: Place) {
+  claim if tone_at(round, voice, now) is some(tone) { has_wave(tone.pitch) }
 }

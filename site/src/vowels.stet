@@ -60,8 +60,10 @@ fn make_wave(vowel: Vowel, pitch: Int, sine: [F64]) -> List<F64> {
 
 pub type WaveId { index: Int }
 
+pub fn has_wave(pitch: Int) -> Bool { lowest_pitch <= pitch <= highest_pitch }
+
 pub fn WaveId.new(vowel: Vowel, pitch: Int) -> WaveId {
-  require lowest_pitch <= pitch <= highest_pitch
+  require has_wave(pitch)
 
   WaveId { index: (pitch - lowest_pitch) * Vowel.all.size + Int(vowel) }
 }
