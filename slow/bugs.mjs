@@ -1,0 +1,102 @@
+// The bugs that plant_bugs.mjs plants. Each replaces one piece of a file in site/src, and is caught
+// by `stet prove`, by a file of tests, or by test/listen.mjs.
+export const bugs = [
+  // Between the proved notes and the ear.
+  { title: "the last choir sings a semitone sharp",
+    file: "synth.stet", caughtBy: ["prove", "synth.tests"],
+    from: "seat.singer.sing(tone, level)",
+    to: "seat.singer.sing(voices.Tone { ..tone, pitch: min(tone.pitch + voice / 35, 84) }, level)" },
+  { title: "the speaker gets a cue only on whole beats",
+    file: "conductor.stet", caughtBy: ["prove", "listen"],
+    from: "speaker.sing(Cue(current, @tick_seconds))",
+    to: "if current.is_on_beat() { speaker.sing(Cue(current, @tick_seconds)) }" },
+  { title: "a recording shares the power among one choir",
+    file: "recording.stet", caughtBy: ["prove", "recording.tests"],
+    from: "Cue.for_chord(chord, choirs,",
+    to: "Cue.for_chord(chord, 1," },
+  { title: "one choir is saved, however many are wanted",
+    file: "controls.stet", caughtBy: ["recording.tests"],
+    from: "record(round, choirs, seconds)",
+    to: "record(round, min(choirs, 1), seconds)" },
+
+  // In the helpers that the rules rest on.
+  { title: "the top of the scale is a semitone flat",
+    file: "scale.stet", caughtBy: ["prove"],
+    from: "@home + octave",
+    to: "@home - Int(step > 12) + octave" },
+  { title: "the Ancient mood has a major seventh",
+    file: "scale.stet", caughtBy: ["prove"],
+    from: "[0, 2, 3, 5, 7, 9, 10]",
+    to: "[0, 2, 3, 5, 7, 9, 11]" },
+  { title: "a tritone doesn't clash",
+    file: "scale.stet", caughtBy: ["prove"],
+    from: "2 | 6 | 10",
+    to: "2 | 10" },
+  { title: "clashes are judged in the Bright mood",
+    file: "entrances.stet", caughtBy: ["prove"],
+    from: "is_clash(@scale.pitch(step_a), @scale.pitch(step_b))",
+    to: "is_clash(Scale.bright.pitch(step_a), Scale.bright.pitch(step_b))" },
+  { title: "the beat after a taken one isn't available",
+    file: "entrances.stet", caughtBy: ["prove"],
+    from: "other => other.delay != entrance.delay",
+    to: "other => not (0 <= entrance.delay - other.delay <= 1)" },
+  { title: "a delay is counted in half beats",
+    file: "entrances.stet", caughtBy: ["prove"],
+    from: "tick - entrance.delay * ticks_per_beat",
+    to: "tick - entrance.delay * ticks_per_beat / 2" },
+  { title: "an octave is seven steps in the Open mood too",
+    file: "voices.stet", caughtBy: ["prove"],
+    from: "tune.scale.steps_per_octave()",
+    to: "7" },
+  { title: "a long note is begun again on every tick",
+    file: "melody.stet", caughtBy: ["prove"],
+    from: "place == 0 or",
+    to: "place >= 0 or" },
+
+  // In the page's wiring. The first build planted such bugs but didn't list them, so these are
+  // worked out from the checks that it added for them, in commit 9d0b90c.
+  { title: "the map's shifts are labeled backward",
+    file: "ranking.stet", caughtBy: ["choirs.tests"],
+    from: "x={left_of(shift) +",
+    to: "x={left_of(-shift) +" },
+  { title: "the map's delays are labeled one too high",
+    file: "ranking.stet", caughtBy: ["choirs.tests"],
+    from: "\"{delay}\"",
+    to: "\"{delay + 1}\"" },
+  { title: "the best entrance is colored as the harshest",
+    file: "ranking.stet", caughtBy: ["choirs.tests"],
+    from: "\"{harshness}%\"",
+    to: "\"{100 - harshness}%\"" },
+  { title: "a live cue shares the power among one choir",
+    file: "synth.stet", caughtBy: ["prove"],
+    from: "choirs: performance.choirs_singing,",
+    to: "choirs: 1," },
+  { title: "a redrawn line is never sung",
+    file: "conductor.stet", caughtBy: ["conductor.tests"],
+    from: "playing.advance(studio.round,",
+    to: "playing.advance(copy playing.round," },
+  { title: "a choir that's sent away is shown as waiting",
+    file: "conductor.stet", caughtBy: ["conductor.tests"],
+    from: "choir >= @choirs_wanted",
+    to: "choir > @choirs_wanted" },
+  { title: "a borrowed song isn't sung",
+    file: "controls.stet", caughtBy: ["controls.tests"],
+    from: "  conductor.sing_unless_paused()\n",
+    to: "" },
+  { title: "a borrowed song leaves its mood behind",
+    file: "controls.stet", caughtBy: ["controls.tests"],
+    from: "studio.set_tune(tune)",
+    to: "studio.set_melody(tune.melody)" },
+  { title: "every surprise is the same",
+    file: "controls.stet", caughtBy: ["controls.tests"],
+    from: "Random.below(1 << 30)",
+    to: "Random.below(1)" },
+  { title: "an undo leaves the stroke going",
+    file: "studio.stet", caughtBy: ["dome.tests"],
+    from: "  cancel_stroke()\n  @history.undo",
+    to: "  @history.undo" },
+  { title: "the right button draws",
+    file: "dome.stet", caughtBy: ["dome.tests"],
+    from: "event.button != 0 or ",
+    to: "" },
+];
