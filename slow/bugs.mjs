@@ -99,4 +99,50 @@ export const bugs = [
     file: "dome.stet", caughtBy: ["dome.tests"],
     from: "event.button != 0 or ",
     to: "" },
+
+  // In the timing, the singing and the file.
+  { title: "the speaker drops every fourth note",
+    file: "speaker.stet", caughtBy: ["listen"],
+    from: "{ @unsent_cue = cue }",
+    to: "{ if cue.chord[0]?.syllable != :le { @unsent_cue = cue } }" },
+  { title: "a cue lasts twice as long",
+    file: "synth.stet", caughtBy: ["synth.tests"],
+    from: "samples_in(cue.seconds)",
+    to: "samples_in(2.0 * cue.seconds)" },
+  { title: "a cue may wait until the next replaces it",
+    file: "synth.stet", caughtBy: ["synth.tests"],
+    from: "samples_in(0.15)",
+    to: "samples_in(0.9)" },
+  { title: "a singer slides too slowly to reach a short note",
+    file: "singer.stet", caughtBy: ["singer.tests"],
+    from: "glide_seconds = 0.025",
+    to: "glide_seconds = 0.06" },
+  { title: "a singer sings on through a short rest",
+    file: "singer.stet", caughtBy: ["singer.tests"],
+    from: "/ swell_samples",
+    to: "/ swell_samples / if @wanted_level == 0.0 { 3.0 } else { 1.0 }" },
+  { title: "a singer slides up to a note after a rest",
+    file: "singer.stet", caughtBy: ["singer.tests"],
+    from: "if @wanted_level == 0.0 { @pitch",
+    to: "if @wanted_level < 0.0 { @pitch" },
+  { title: "a long note's syllable is sung again on every tick",
+    file: "singer.stet", caughtBy: ["singer.tests"],
+    from: "if tone.starts_note {",
+    to: "if tone.starts_note or level > 0.0 {" },
+  { title: "the round doesn't swell",
+    file: "volume.stet", caughtBy: ["volume.tests"],
+    from: "F64(choirs + 6) / 14.0",
+    to: "F64(15 - choirs) / 14.0" },
+  { title: "a recording ends as soon as the last choir joins",
+    file: "recording.stet", caughtBy: ["recording.tests"],
+    from: "ticks_together < ticks_per_lap",
+    to: "ticks_together < 1" },
+  { title: "a recording is too loud for its 16 bits",
+    file: "recording.stet", caughtBy: ["recording.tests"],
+    from: "32767.0",
+    to: "40000.0" },
+  { title: "a recording's header says 8 bits",
+    file: "recording.stet", caughtBy: ["recording.tests"],
+    from: "8 * bytes_per_sample",
+    to: "8" },
 ];

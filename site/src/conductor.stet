@@ -68,7 +68,7 @@ task stop_when_cleared {
 }
 
 // After a delay longer than this, as when a laptop sleeps, the choir doesn't rush to catch up.
-const longest_catch_up = 100ms
+pub const longest_catch_up = 100ms
 
 action keep_time() {
   restart if running

@@ -60,6 +60,8 @@ test "the saved file has the line, at the chosen mood and tempo" with test_tabs 
     and file[36..].starts_with("data")
   expect file.size == 44 + 704_000 and file.le32(4) == 704_036 and file.le32(40) == 704_000
   expect file.le16(22) == 2 and file.le32(24) == 32_000
+  expect file.le32(16) == 16 and file.le16(20) == 1 and file.le32(28) == 128_000
+  expect file.le16(32) == 4 and file.le16(34) == 16
 
   left = file[44..].chunks(4).map(frame => F64(i16.wrap(frame.le16(0) else 0)) / 32768.0)
   (first, second) = (left[16_000..32_000], left[48_000..64_000])

@@ -1,3 +1,4 @@
+import ./conductor { fastest }
 import ./entrances { allows_shift }
 import ./scale { Scale }
 import ./sound_helpers { loudness, strength_at }
@@ -38,4 +39,51 @@ test "a singer reaches both ends of every scale, however it's shifted" {
       }
     }
   }
+}
+
+// How many samples half a beat has, at the fastest tempo.
+const shortest_tick = 32_000 * 30 / fastest
+
+fn note(pitch: Int) -> Tone { Tone { pitch, syllable: :le, starts_note: true } }
+
+// A low note has too few cycles in half a beat to measure, so this asks the singer.
+fn is_in_tune(singer: Singer, pitch: Int) -> Bool {
+  (69.0 + 12.0 * (singer.cycles_per_sample * 32_000.0 / 440.0).log2()).is_near(F64(pitch), 0.3)
+}
+
+// From the lowest ring to the highest is at most 20 semitones.
+test "after the widest leap, a singer is in tune for the last half of the shortest note" {
+  var rng = random.new(1), singer = Singer(edit rng)
+  waves = Waves()
+  for low in 32..=64 {
+    for pitch in [low, low + 20] {
+      singer.sing(note(pitch), 0.1)
+      for sample in 0..shortest_tick {
+        _ = singer.next_sample(waves)
+        expect sample < shortest_tick / 2 or is_in_tune(singer, pitch)
+      }
+    }
+  }
+}
+
+test "the shortest rest is heard, and the next note begins in tune" {
+  var rng = random.new(1), singer = Singer(edit rng)
+  waves = Waves()
+  singer.sing(note(50), 0.1)
+  _ = listen(edit singer, waves, shortest_tick)
+  singer.rest()
+  expect loudness(listen(edit singer, waves, shortest_tick)[shortest_tick / 2..]) < 0.005
+  singer.sing(note(70), 0.1)
+  _ = listen(edit singer, waves, 100)
+  expect is_in_tune(singer, 70)
+}
+
+test "a long note sounds just as if it had one cue" {
+  var rng = random.new(1), cued = Singer(edit rng)
+  waves = Waves()
+  cued.sing(note(60), 0.1)
+  _ = listen(edit cued, waves, shortest_tick)
+  var left_alone = copy cued
+  cued.sing(Tone { ..note(60), starts_note: false }, 0.1)
+  expect listen(edit cued, waves, shortest_tick) == listen(edit left_alone, waves, shortest_tick)
 }

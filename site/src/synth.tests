@@ -1,3 +1,4 @@
+import ./conductor { fastest, longest_catch_up }
 import ./helpers { tune_of }
 import ./performance { Performance }
 import ./round { Round }
@@ -62,6 +63,18 @@ test "a cue that comes a little early or late is still sung on time" {
   synth.schedule(solo(0))
   heard = before + listen(edit synth, 0.2)
   expect heard.find_where(sample => sample != 0.0) == 2 * samples_in(0.56)
+}
+
+// Only one cue can wait. They come closest together when the conductor is catching up.
+test "however unevenly cues come, each is begun before the next replaces it" {
+  var rng = random.new(1), synth = Synth()
+  tick_ms = 30_000 / fastest
+  for _ in 0..200 {
+    synth.schedule(Cue.rest(F64(tick_ms) / 1000.0))
+    gap_ms = tick_ms - longest_catch_up.ms() + rng.below(4) * 50
+    _ = listen(edit synth, F64(gap_ms) / 1000.0)
+    expect synth.next_cue is none
+  }
 }
 
 test "the third choir is heard on the left, and the seventh on the right" {

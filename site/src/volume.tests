@@ -7,3 +7,10 @@ test "the limiter leaves a safe sound alone, turns a loud one down, and recovers
   for _ in 0..16_000 { _ = limiter.limit(safe) }
   expect limiter.limit(safe) == safe
 }
+
+test "the round swells as each choir joins, while each singer gets quieter" {
+  for choirs in 2..=8 {
+    expect voice_power(choirs) < voice_power(choirs - 1)
+    expect voice_power(choirs) * F64(choirs) > voice_power(choirs - 1) * F64(choirs - 1)
+  }
+}
