@@ -145,4 +145,22 @@ export const bugs = [
     file: "recording.stet", caughtBy: ["recording.tests"],
     from: "8 * bytes_per_sample",
     to: "8" },
+
+  // In the styles.
+  { title: "the beam makes scroll bars",
+    file: "dome.css", caughtBy: ["app.tests"],
+    from: "  overflow: clip;\n",
+    to: "" },
+  { title: "the beam gets in the way of the pen",
+    file: "beam.css", caughtBy: ["conductor.tests"],
+    from: "pointer-events: none; ",
+    to: "" },
+  { title: "a choir's line shows before its turn",
+    file: "lines.css", caughtBy: ["conductor.tests"],
+    from: ".line.waiting, .line.absent",
+    to: ".line.absent" },
+  { title: "a choir's line is hidden when it joins",
+    file: "lines.css", caughtBy: ["conductor.tests"],
+    from: ".line.waiting,",
+    to: ".line.waiting, .line.joined," },
 ];

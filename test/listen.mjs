@@ -32,6 +32,8 @@ function installEar() {
     return bins[Math.round((hertz * ear.fftSize) / ear.context.sampleRate)];
   };
   window.button = (text) => [...document.querySelectorAll("button")].find((it) => it.textContent.trim() === text);
+  window.linesShown = () =>
+    [...document.querySelectorAll(".line .notes")].filter((it) => it.checkVisibility({ opacityProperty: true })).length;
   window.slide = (label, value) =>
     Object.assign(document.querySelector(`input[aria-label=${label}]`), { value }).dispatchEvent(
       new Event("input", { bubbles: true }),
@@ -116,6 +118,11 @@ async function listen(send) {
       await sleep(100);
     }
   };
+  const expectLines = (count) =>
+    expectSoon(
+      `the dome settles on ${count} of its lines`,
+      `!document.getAnimations().some((it) => it.transitionProperty === "opacity") && linesShown() === ${count}`,
+    );
 
   await send("Page.enable", {}, sessionId);
   await send("Page.addScriptToEvaluateOnNewDocument", { source: `(${installEar})()` }, sessionId);
@@ -133,6 +140,10 @@ async function listen(send) {
     heard = heard.concat(await run("tape.splice(0)"));
   }
 
+  // A page test can't tell that a line is transparent.
+  await run(`button("Pause").click(); slide("Choirs", 8)`);
+  await expectLines(1);
+
   await send("Page.navigate", { url: `${site}/?line=${"3".repeat(32)}&tempo=110` }, sessionId);
   await expectSoon("the page loads", `Boolean(button("Sing"))`);
 
@@ -142,6 +153,7 @@ async function listen(send) {
   await expectSoon("it moves to a G", `peak() > 0.1 && decibelsAt(392) > decibelsAt(415.3) + 20`);
   await expectSoon("all forty join", `document.body.textContent.includes("40 voices are singing")`);
   assert((await run("peak()")) < 0.9, "Forty voices overload.");
+  await expectLines(8);
 
   await run(`button("Pause").click()`);
   await expectSoon("a pause is silent", `peak() < 0.001 && ear.context.state === "suspended"`);
