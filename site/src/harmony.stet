@@ -84,6 +84,7 @@ proof fn each_voice_hears_it_5_times(
       voices_clash(tune, entrance, voice, last, other, tick)
         == copies_clash(tune, entrance, last, tick)
     } by {
+      // The five differ only by octaves, so they all clash or none does.
       octaves_make_no_difference(tune, entrance, voice, last, other, tick)
     }
   }

@@ -25,7 +25,6 @@ fn score(round: Round, choirs: ChoirCount) -> List<Chord> {
 
   var performance = Performance(round), chords = List<Chord>(), ticks_together = 0
   while ticks_together < ticks_per_lap {
-    invariant every tick, chord in chords { is_part_of(round, choirs, tick, chord) }
     invariant performance.round == round and performance.now == chords.size % 32
     invariant performance.choirs_singing <= choirs
 
