@@ -28,29 +28,43 @@ needs https or localhost. Elsewhere the page says so, and plays silently.
   five-note Open mood). It's *available* if no earlier choir has that delay.
 - A *clash* is half a beat in which two choirs are a second, a seventh or a tritone apart, in any
   octave. A tie goes to the shorter delay, then the smaller shift, and then the lower one.
+- Live, each singer gets quieter as more choirs join. In a saved file, each sings at its final level
+  throughout, so the opening is softer.
 
 ## The rules that it keeps
 
-A proof holds for every line and mood, in calls that return. That nothing panics is only tested.
+A proof holds for every line and mood, in calls that return. The claims take the meaning of a pitch,
+a clash and an available entrance from theory.stet, which shares no function with the code. Nothing
+proves that file right, so it's the one to read.
 
 | Rule | Proved | Only tested |
 |-|-|-|
-| Every voice sings the same steps and lengths, shifted as a whole | Each voice that has joined is given the line's own steps and rests, half beat for half beat, at one delay and one shift (voices.stet, performance.stet) | Turning a stroke into steps, and steps into pitches. That the synthesizer sings what it's given |
-| Each new choir takes the available entrance with the fewest clashes | No available entrance has fewer clashes than the one chosen, and no two choirs share a delay (round.stet). The ranking has every available entrance, in order (entrances.stet) | Whether two choirs clash at a given moment, which entrances are available, and how ties go. These are compared with a plain search |
-| All entrances fall on whole beats | Choirs join, leave, resume and take up a new line only on a whole beat, and the next one joins just when its copy begins (performance.stet) | That the beats are evenly spaced in time |
-| Adding voices never overloads the volume | Every sample that the synthesizer puts out is under full scale, because it ends in a limiter (synth.stet). The voices' shares of power add up to no more than a fixed amount (volume.stet) | That the choir is loud enough, and that on three sample lines it never needs the limiter |
+| Every voice sings the same steps and lengths, shifted as a whole | Each voice that has joined is given the line's own notes and rests, half beat for half beat, at one delay, one shift and one octave (voices.stet, performance.stet). The speaker is handed just those notes, as a *cue*, and no half beat goes by without one (conductor.stet). When the synthesizer begins a cue, each singer aims at its own pitch or at silence, until the next (synth.stet) | Turning a stroke into steps. That the page passes on the latest line. That each cue reaches the audio thread, and is begun before the next replaces it. That a singer's sound has the pitch that it aims at, even in the shortest note |
+| Each new choir takes the available entrance with the fewest clashes | No available entrance has fewer clashes than the one chosen, whether they're counted between choirs (round.stet) or among the pitches that their voices are given (harmony.stet). No two choirs share a delay, and none clashes with itself. The ranking has every available entrance, in order (entrances.stet) | How ties go, which is compared with a plain search |
+| All entrances fall on whole beats | Choirs join, leave and take up a new line only on a whole beat, and the next one joins just when its copy begins (performance.stet). All forty voices take up a cue on the same sample (synth.stet) | That a pause ends on a whole beat. That the beats are evenly spaced in time |
+| Adding voices never overloads the volume | Every sample that the synthesizer puts out is under full scale, because it ends in a limiter, which checks each one at run time. In any cue, live or saved, the voices' shares of power add up to no more than a fixed amount, and each singer aims at its share (synth.stet) | That a singer's sound has that power. That the choir is loud enough, and that on three sample lines it never needs the limiter |
 
-What the page shows is only tested, as are undo, links and the WAV file. test/listen.mjs plays the
-built site in Chromium and measures its pitch and level. No test says that it sounds beautiful.
+- **The WAV file.** It's proved that its score gives each voice its own part or silence, and nothing
+  to a choir that isn't wanted (recording.stet). That no note or choir is left out is only tested,
+  as are the file's sound and format.
+- **Panics.** Arranging a round and finding a voice's note are proved never to panic, and every such
+  note is in the singers' range. That nothing else panics is only tested.
+- **The page.** What it shows is only tested, as are undo and links. The conductor's proof assumes
+  Stet's experimental model of a page's vars.
+
+test/listen.mjs plays the built site in Chromium, and measures its pitch, timing and level. It
+follows the notes of only the first choir. No test says that it sounds beautiful.
 
     stet prove --thorough
     stet test --thorough --scripts
+    slow/plant_bugs.mjs    # plants each bug of slow/bugs.mjs, and sees it caught (ten minutes)
 
 ## The code
 
 | In site/src | Files |
 |-|-|
 | The music | melody, scale, entrances, round, voices, performance, songbook |
+| Only for proofs | theory, harmony |
 | The sound | vowels, singer, hall, volume, synth, recording |
 | From the hand to notes | geometry, stroke |
 | The page's state | studio, conductor, speaker, spotlight, link |
