@@ -18,6 +18,14 @@ export const bugs = [
     file: "controls.stet", caughtBy: ["recording.tests"],
     from: "record(round, choirs, seconds)",
     to: "record(round, min(choirs, 1), seconds)" },
+  { title: "the conductor cues the first note again and again",
+    file: "conductor.stet", caughtBy: ["prove"],
+    from: "Cue(current,",
+    to: "Cue(Performance(current.round)," },
+  { title: "the conductor's cues ignore the tempo",
+    file: "conductor.stet", caughtBy: ["prove"],
+    from: "Cue(current, @tick_seconds)",
+    to: "Cue(current, 0.4)" },
 
   // In the helpers that the rules rest on.
   { title: "the top of the scale is a semitone flat",
@@ -156,11 +164,11 @@ export const bugs = [
     from: "pointer-events: none; ",
     to: "" },
   { title: "a choir's line shows before its turn",
-    file: "lines.css", caughtBy: ["conductor.tests"],
+    file: "lines.css", caughtBy: ["listen"],
     from: ".line.waiting, .line.absent",
     to: ".line.absent" },
   { title: "a choir's line is hidden when it joins",
-    file: "lines.css", caughtBy: ["conductor.tests"],
+    file: "lines.css", caughtBy: ["listen"],
     from: ".line.waiting,",
     to: ".line.waiting, .line.joined," },
 ];
