@@ -1,4 +1,4 @@
-import test_tabs { BrowserTab, css, open_tab, wait }
+import test_tabs { BrowserTab, becomes_true, css, open_tab, wait }
 import ./page_helpers { draw, has_style, shows_line }
 
 with test_tabs
@@ -130,4 +130,13 @@ test "the ticks are evenly spaced, and follow a change of tempo" {
     wait(10ms)
     expect has_style(tab, ".beam", "rotate: {11.25 * F64(tick + 1)}deg")
   }
+}
+
+test "a pause doesn't lose the note in the second half of its beat" {
+  tab = open_tab("/?line=-5------------------------------&tempo=60")
+  tab.click("Sing")
+  wait(250ms)
+  tab.click("Pause")
+  tab.click("Sing")
+  expect becomes_true(2s, () => tab.count(css(".choir-0 [data-syllable]")) == 5)
 }
