@@ -50,6 +50,10 @@ pub fn Performance.advance(edit self, latest: Round, wanted: ChoirCount) {
 pub fn Performance.advance_to_beat(edit self, latest: Round, wanted: ChoirCount) {
   claim @now % ticks_per_beat == 0 and @round == latest
 
+  // A pause skips no note, and goes back no further than the beat that it cut short.
+  claim old @now - ticks_per_beat < @now <= old @now
+  claim @choirs_singing == min(old @choirs_singing, wanted)
+
   @advance(latest, wanted)
   if not @is_on_beat() { @advance(latest, wanted) }
 }
