@@ -28,7 +28,7 @@ pub fn sing() {
   if @is_singing or studio.tune.melody.is_silent() { return }
 
   if edit @performance is some(paused) {
-    paused.advance_to_beat(studio.round, @choirs_wanted)
+    paused.resume(studio.round, @choirs_wanted)
   } else {
     @performance = Performance(studio.round)
   }

@@ -49,7 +49,7 @@ test "the beam and the mouths show what's being sung" {
   expect tab.count(css(".choir-1 [data-syllable=le]")) == 5
 }
 
-test "a pause lasts through a new line, and the singing goes on from the next whole beat" {
+test "a pause lasts through a new line, and the singing goes on from the beat that it cut short" {
   set_time_limit(120s)
   tab = start_singing()
   wait(5s)
@@ -59,7 +59,7 @@ test "a pause lasts through a new line, and the singing goes on from the next wh
   expect caption(tab)[0] == "Paused" and open_mouths(tab) == 0
   tab.click("Undo")
   tab.click("Sing")
-  expect has_style(tab, ".beam", "rotate: 135deg") and open_mouths(tab) == 10
+  expect has_style(tab, ".beam", "rotate: 112.5deg") and open_mouths(tab) == 10
 }
 
 test "the round goes on while the line is redrawn" {
@@ -101,13 +101,24 @@ test "a blank ceiling stops the choir, and the first stroke starts it" {
   expect caption(tab)[0] == "5 voices are singing" and open_mouths(tab) == 5
 }
 
-test "a pause in either half of a beat ends on the next whole one" {
+test "a pause in either half of a beat ends at the start of that beat" {
   set_time_limit(120s)
   tab = start_singing()
   wait(each(1s, 1500ms))
   tab.click("Pause")
   tab.click("Sing")
-  expect has_style(tab, ".beam", "rotate: 45deg")
+  expect has_style(tab, ".beam", "rotate: 22.5deg")
+}
+
+test "what's changed during a pause holds from the first note after it" {
+  set_time_limit(120s)
+  tab = start_singing()
+  wait(4500ms)
+  tab.click("Pause")
+  draw(tab, [(8, 8)])
+  tab.type("Choirs", "1")
+  tab.click("Sing")
+  expect has_style(tab, ".spark.choir-0", "-348px") and open_mouths(tab) == 5
 }
 
 // The beam turns by 11.25 degrees a tick. At 110 beats a minute, 22 ticks take just six seconds.

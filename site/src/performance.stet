@@ -47,15 +47,16 @@ pub fn Performance.advance(edit self, latest: Round, wanted: ChoirCount) {
 }
 
 // After a pause, everyone comes back in on a whole beat.
-pub fn Performance.advance_to_beat(edit self, latest: Round, wanted: ChoirCount) {
+pub fn Performance.resume(edit self, latest: Round, wanted: ChoirCount) {
   claim @now % ticks_per_beat == 0 and @round == latest
 
   // A pause skips no note, and goes back no further than the beat that it cut short.
   claim old @now - ticks_per_beat < @now <= old @now
   claim @choirs_singing == min(old @choirs_singing, wanted)
 
-  @advance(latest, wanted)
-  if not @is_on_beat() { @advance(latest, wanted) }
+  @now -= @now % ticks_per_beat
+  @round = latest
+  @choirs_singing = min(@choirs_singing, wanted)
 }
 
 // How many beats it is until this entrance next comes around, from one to a whole lap.
