@@ -71,3 +71,14 @@ test "a second finger neither draws nor ends the stroke, and an interruption aba
   tab.cancel_touch()
   expect shows_line(tab, "")
 }
+
+test "a stroke is kept if another window takes the focus" {
+  tab = open_blank_ceiling()
+  point_to(tab, 0, 4)
+  tab.pointer_down()
+  point_to(tab, 2, 4)
+  tab.hide()
+  tab.show()
+  point_to(tab, 5, 4)
+  expect shows_line(tab, "444")
+}
