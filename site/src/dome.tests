@@ -82,3 +82,36 @@ test "a stroke is kept if another window takes the focus" {
   point_to(tab, 5, 4)
   expect shows_line(tab, "444")
 }
+
+type Interruption = other_window | key(Text) | tap(Text)
+
+test "a stroke outlasts whatever else is done meanwhile, or is one Undo away" {
+  set_time_limit(120s)
+  interruption: Interruption = each(
+    :other_window,
+    :key("up"),
+    :key("backspace"),
+    :key("shift+left"),
+    :key("space"),
+    :tap("Solemn"),
+    :tap("Erase"),
+    :tap("Lament"),
+    :tap("Clear"),
+  )
+  tab = open_tab("/?line=--1-----------------------------")
+  point_to(tab, 4, 4)
+  tab.pointer_down()
+  point_to(tab, 6, 4)
+  match interruption {
+    :other_window => {
+      tab.hide()
+      tab.show()
+    }
+    :key(name) => tab.press(name)
+    :tap(label) => tab.tap(label)
+  }
+
+  tab.pointer_up()
+  if interruption is :key("up") | :tap("Lament" | "Clear") { tab.click("Undo") }
+  expect shows_line(tab, "--1-444")
+}
