@@ -103,9 +103,9 @@ view Ceiling() {
 }
 
 // A button that's let go in another window may never be reported.
-task abandon_stroke {
+task end_stroke_on_blur {
   loop {
     await Window.wait_for(["blur"])
-    studio.cancel_stroke()
+    studio.finish_stroke()
   }
 }

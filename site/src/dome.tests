@@ -93,6 +93,7 @@ test "a stroke outlasts whatever else is done meanwhile, or is one Undo away" {
     :key("backspace"),
     :key("shift+left"),
     :key("space"),
+    :key("ctrl+shift+z"),
     :tap("Solemn"),
     :tap("Erase"),
     :tap("Lament"),

@@ -50,9 +50,7 @@ fn perform(action: Action) {
 }
 
 fn write(target: Place, written: Step?) {
-  var melody = copy studio.tune.melody
-  melody.steps[target] = written
-  studio.set_melody(melody)
+  studio.set_step(target, written)
   @place = target
 }
 

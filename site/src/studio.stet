@@ -2,7 +2,7 @@
 import extra/undo { History }
 import ./entrances { Tune }
 import ./geometry { Point }
-import ./melody { Melody }
+import ./melody { Melody, Place, Step }
 import ./round { Round }
 import ./scale { Scale }
 import ./songbook { Song }
@@ -25,13 +25,16 @@ pub fn choose_tool(chosen: Tool) { @tool = chosen }
 // The tune that the page opens with isn't a change to undo.
 pub fn start_with(first: Tune) { @tune = first }
 
-pub fn set_tune(next: Tune) {
-  cancel_stroke()
-  if next != @tune { @history.record(replace(edit @tune, next)) }
+// A stroke that's under way is finished first, so that the change can't lose it.
+fn change(make_change: fn(edit Tune)) {
+  finish_stroke()
+  @history.change(edit @tune, make_change)
 }
 
-pub fn set_melody(melody: Melody) { set_tune(Tune { ..@tune, melody }) }
-pub fn set_scale(scale: Scale) { set_tune(Tune { ..@tune, scale }) }
+pub fn set_tune(next: Tune) { change((edit it) => it = copy next) }
+pub fn set_melody(melody: Melody) { change((edit it) => it.melody = copy melody) }
+pub fn set_scale(scale: Scale) { change((edit it) => it.scale = scale) }
+pub fn set_step(place: Place, step: Step?) { change((edit it) => it.melody.steps[place] = step) }
 
 pub fn begin_stroke(point: Point) { @stroke = Stroke(@tune.melody, @tool, point) }
 
@@ -40,7 +43,8 @@ pub fn continue_stroke(point: Point) {
 }
 
 pub fn finish_stroke() {
-  if @stroke.take() is some(finished) { set_melody(finished.melody) }
+  finished = @stroke.take() else return
+  @history.change(edit @tune, (edit it) => it.melody = copy finished.melody)
 }
 
 pub fn cancel_stroke() { @stroke = none }
@@ -51,6 +55,6 @@ pub fn undo_change() {
 }
 
 pub fn redo_change() {
-  cancel_stroke()
+  finish_stroke()
   @history.redo(edit @tune)
 }
