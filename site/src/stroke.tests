@@ -36,3 +36,7 @@ test "beyond the rings, a stroke keeps to the nearest one" {
 test "the pen lifts as it crosses the middle" {
   expect drawn([(0.5, 0.0), (8.5, -10.0), (16.5, 1.0)]) == "0---------------1---------------"
 }
+
+test "the pen lifts even if the hand is too quick to be seen in the middle" {
+  expect drawn([(0.5, 0.0), (15.5, 1.0)]) == "0--------------1----------------"
+}
