@@ -40,3 +40,27 @@ test "the pen lifts as it crosses the middle" {
 test "the pen lifts even if the hand is too quick to be seen in the middle" {
   expect drawn([(0.5, 0.0), (15.5, 1.0)]) == "0--------------1----------------"
 }
+
+type Coordinate = Int where -400 <= it <= 400
+
+// The places that a straight stroke marks, if the browser reports it in this many moves.
+fn places_marked(from: Point, to: Point, moves: Int) -> List<Int> {
+  var stroke = Stroke(Melody {}, :pen, from)
+  for move in 1..moves {
+    part = F64(move) / F64(moves)
+    stroke.move_to(Point { x: from.x + part * (to.x - from.x), y: from.y + part * (to.y - from.y) })
+  }
+
+  stroke.move_to(to)
+  List.filled_by(32, i => i).filter(place => stroke.melody.steps[place] is not none)
+}
+
+test "a quick hand marks no place that a slow one leaves alone" (
+  start: (Coordinate, Coordinate),
+  end: (Coordinate, Coordinate),
+) {
+  from = Point { x: F64(start.0), y: F64(start.1) }
+  to = Point { x: F64(end.0), y: F64(end.1) }
+  slow = places_marked(from, to, 4000)
+  expect places_marked(from, to, 1).filter(place => not slow.has(place)) == []
+}
