@@ -29,6 +29,14 @@ pub fn point_at(ticks: F64, radius: F64) -> Point {
 
 pub fn Point.radius(self) -> F64 { @x.hypot(@y) }
 
+// How near the middle a straight path between two points comes.
+pub fn least_radius(from: Point, to: Point) -> F64 {
+  (dx, dy) = (to.x - from.x, to.y - from.y)
+  if from.x * dx + from.y * dy >= 0.0 { return from.radius() }
+  if to.x * dx + to.y * dy <= 0.0 { return to.radius() }
+  (from.x * dy - from.y * dx).abs() / dx.hypot(dy)
+}
+
 pub fn Point.place(self) -> Place {
   place_of((@x.atan2(-@y) / tau * F64(ticks_per_lap)).floor().to_int_clamped())
 }

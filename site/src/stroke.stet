@@ -1,5 +1,5 @@
 // Turns one movement of the hand into notes.
-import ./geometry { Point, oculus_radius }
+import ./geometry { Point, least_radius, oculus_radius }
 import ./melody { Melody, Place, Step, place_of, ticks_per_lap, top_step }
 
 pub type Tool = pen | eraser
@@ -27,14 +27,13 @@ pub fn Stroke.new(melody: Melody, tool: Tool, start: Point) -> Stroke {
 }
 
 pub fn Stroke.move_to(edit self, point: Point) {
+  previous = @ink.last() else point
   @ink.push(point)
   if @ink.size > ink_length { _ = @ink.remove(0) }
 
-  // Near the middle, a tiny movement would sweep over half the lap.
-  if point.radius() < oculus_radius {
-    @last = none
-    return
-  }
+  // Near the middle, a tiny movement would sweep over half the lap, so the pen lifts there.
+  if least_radius(previous, point) < oculus_radius { @last = none }
+  if point.radius() < oculus_radius { return }
 
   touch = Touch { place: point.place(), step: @step_for(point.height()) }
   @sweep(@last else touch, touch)

@@ -41,6 +41,12 @@ test "the pen lifts even if the hand is too quick to be seen in the middle" {
   expect drawn([(0.5, 0.0), (15.5, 1.0)]) == "0--------------1----------------"
 }
 
+test "the pen stays down if the hand just misses the middle" {
+  expect drawn([(0.5, 0.0), (10.5, 0.0)]) == "00000000000---------------------"
+  expect drawn([(0.5, 0.0), (2.5, 40.0)]) == "048-----------------------------"
+  expect drawn([(2.5, 40.0), (0.5, 0.0)]) == "048-----------------------------"
+}
+
 type Coordinate = Int where -400 <= it <= 400
 
 // The places that a straight stroke marks, if the browser reports it in this many moves.
