@@ -74,3 +74,13 @@ test "a blank ceiling has no entrances" {
   expect tab.is_visible("Draw a line, and each choir will look for its way in.")
   expect tab.count(css("tbody tr, .square, .marked")) == 0
 }
+
+test "Tab reaches the map of entrances, and an arrow points at a square" {
+  tab = open_tab("/")
+  tab.press_in("Choir VIII", "tab")
+  tab.press("left")
+  expect tab.texts(css(".verdict")) == ["4 beats later, 2 steps up: 7 clashes."]
+  expect tab.count(css(".clash")) == 7 and tab.texts(css(".square.pointed")) == ["7"]
+  tab.press("shift+tab")
+  expect tab.count(css(".clash, .square.pointed")) == 0
+}
