@@ -1,7 +1,10 @@
 import test_tabs { css, open_tab, wait }
+import ./entrances { Tune }
 import ./geometry { notes_path }
 import ./page_helpers { draw, has_style }
+import ./scale { Scale }
 import ./songbook { Song }
+import ./words { trial_words }
 
 with test_tabs
 
@@ -83,4 +86,28 @@ test "Tab reaches the map of entrances, and an arrow points at a square" {
   expect tab.count(css(".clash")) == 7 and tab.texts(css(".square.pointed")) == ["7"]
   tab.press("shift+tab")
   expect tab.count(css(".clash, .square.pointed")) == 0
+}
+
+// This snakes along the columns from the top left corner, and presses on past every edge.
+test "the arrow keys visit every entrance on the map, and no other" {
+  set_time_limit(120s)
+  (scale, choir) = each((Scale.bright, 7), (Scale.open, 3))
+  tune = Tune { ..Song.evensong.tune(), scale }
+  tab = open_tab("/?line={tune.melody.spelling()}&mood={scale.name}")
+  tab.click("Choir {numeral(choir)}")
+  tab.press_in("Choir VIII", "tab")
+  for _ in 0..7 { tab.press("left") }
+  for _ in 0..15 { tab.press("up") }
+
+  var seen = Set<Text>()
+  for column in 0..7 {
+    for _ in choir..16 {
+      seen.add(tab.texts(css(".verdict"))[0])
+      tab.press(if column % 2 == 0 { "down" } else { "up" })
+    }
+
+    tab.press("right")
+  }
+
+  expect seen == Set.of(Round(tune).ranking(choir).map(trial => "{trial_words(trial)}."))
 }
