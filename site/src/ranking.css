@@ -6,5 +6,5 @@ text { font-size: 11px; text-anchor: middle; dominant-baseline: central; fill: v
 .taken { fill: var(--tone); font: italic 12px var(--font-heading) }
 rect { fill: color-mix(in oklab, #b8323f var(--harshness), #15265e); stroke: var(--night); stroke-width: 1.5 }
 .best rect { fill: var(--tone) }
-.square:hover rect { fill: white }
-.best text, .square:hover text { fill: var(--night); font-weight: 700 }
+.square.pointed rect { fill: white }
+.best text, .square.pointed text { fill: var(--night); font-weight: 700 }

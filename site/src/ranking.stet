@@ -1,5 +1,6 @@
 // A map of every entrance that one choir tried, with a row for each delay and a column for each
 // shift.
+import widgets/list_keys
 import ./entrances { Trial, allows_shift, widest_shift }
 import ./melody { beats_per_lap }
 import ./spotlight
@@ -14,13 +15,30 @@ const square_height = 17
 fn left_of(shift: Int) -> Int { left_margin + (shift + widest_shift) * square_width }
 fn top_of(delay: Int) -> Int { top_margin + (delay - 1) * square_height }
 
+// The keys set out from the best square, and pass over the rows that are taken.
+fn press(event: KeyEvent) {
+  if event.alt or event.ctrl or event.meta { return }
+  axis: list_keys.Axis = if event.key is "ArrowLeft" | "ArrowRight" { :row } else { :column }
+  move = list_keys.move_for(event.key, axis) else return
+  event.prevent_default()
+
+  from = (spotlight.pointed_trial else spotlight.ranking[0]).entrance
+  in_line = spotlight.ranking
+    .map(trial => trial.entrance)
+    .filter(it => if axis == :row { it.delay == from.delay } else { it.shift == from.shift })
+    .sorted_by(it => (it.delay, it.shift))
+  reached = list_keys.item_after(move, in_line.find(from), in_line.size, :stop, _ => true)
+  spotlight.point_at(reached.map(index => in_line[index]))
+}
+
 pub view Ranking() {
+  var has_focus = false
   live name = "Choir {numeral(spotlight.choir)}"
   live best = spotlight.ranking[0]
   live worst = spotlight.ranking[spotlight.ranking.size - 1]
 
   <h2>"{@name} tried {spotlight.ranking.size} ways in"</h2>
-  <p class="verdict">
+  <p class="verdict" aria-live={if @has_focus { "polite" } else { "off" }}>
     if spotlight.pointed_trial is some(trial) {
       "{trial_words(trial)}."
     } else {
@@ -30,9 +48,16 @@ pub view Ranking() {
   <svg
     class="ranking choir-{spotlight.choir}"
     viewBox="0 0 {left_of(widest_shift + 1)} {top_of(beats_per_lap)}"
-    role="img"
+    role="application"
+    tabindex="0"
     aria-label="{@name}'s entrances have from {@best.clashes} to {@worst.clashes} clashes"
     on.pointerleave={spotlight.point_at(none)}
+    on.keydown={press(event)}
+    on.focus={@has_focus = true}
+    on.blur={
+      @has_focus = false
+      spotlight.point_at(none)
+    }
   >
     <Axes/>
     for trial in spotlight.ranking key trial.entrance {
@@ -44,7 +69,7 @@ pub view Ranking() {
     }
   </svg>
   <p class="muted">
-    "A clash is half a beat of two notes that rub together. Point at a square to see its clashes on the dome."
+    "A clash is half a beat of two notes that rub together. Point at a square, or Tab to the map and use the arrow keys, to see its clashes on the dome."
   </p>
 }
 
@@ -76,6 +101,7 @@ view Square(trial: Trial, is_best: Bool, harshness: Int) {
   <g
     class="square"
     class.best={is_best}
+    class.pointed={spotlight.pointed_trial == trial}
     transform="translate({left_of(trial.entrance.shift)} {top_of(trial.entrance.delay)})"
     style.--harshness="{harshness}%"
     on.pointerenter={spotlight.point_at(trial.entrance)}
