@@ -32,3 +32,25 @@ test "the space bar sings and pauses" {
   tab.press("space")
   expect tab.is_visible("Paused")
 }
+
+test "holding the space bar is one press, however often it repeats" {
+  tab = open_tab("/")
+  tab.focus(css("#ceiling"))
+  for headline in ["5 voices are singing", "Paused"] {
+    tab.key_down("space")
+    for _ in 0..3 {
+      tab.key_repeat("space")
+      expect tab.is_visible(headline)
+    }
+
+    tab.key_up("space")
+  }
+}
+
+test "holding an arrow goes on drawing" {
+  tab = open_tab("/?line=3-------------------------------")
+  tab.focus(css("#ceiling"))
+  tab.key_down("up")
+  tab.key_repeat("up")
+  expect shows_line(tab, "5")
+}
