@@ -34,7 +34,8 @@ pub fn press_on_page(event: KeyEvent) {
 }
 
 pub fn press_on_ceiling(event: KeyEvent) {
-  if @listener.press(event, ceiling_commands) is some(action) { perform(action) }
+  action = @listener.press(event, ceiling_commands) else return
+  if not (action == :sing and event.repeat) { perform(action) }
 }
 
 fn perform(action: Action) {
