@@ -27,6 +27,14 @@ test "a reload keeps the latest changes" {
   expect shows_line(tab, "") and tab.value("Tempo") == "100"
 }
 
+test "a reload just after an undo doesn't bring back the blank ceiling" {
+  tab = open_tab("/?line=0123----------------------------")
+  tab.click("Clear")
+  tab.press("ctrl+z")
+  tab.reload()
+  expect shows_line(tab, "0123")
+}
+
 test "a damaged line is reported" {
   tab = open_tab("/?line=0129")
   expect shows_line(tab, Song.evensong.spelling)
