@@ -8,9 +8,13 @@ import ./melody { Melody }
 import ./scale { Scale }
 import ./studio
 
+const draft_key = "draft"
+var draft_at_load = Storage.get(:tab, draft_key)
+
 task follow_tune {
-  open_link()
+  if router.query("line") is some(line) { open(line, router.query("mood"), router.query("tempo")) }
   var written = (studio.tune, conductor.tempo)
+  open_draft()
   loop {
     await until (studio.tune, conductor.tempo) != written
     written = (studio.tune, conductor.tempo)
@@ -26,20 +30,31 @@ fn write_address() {
   router.replace("?line={tune.melody.spelling()}&mood={tune.scale.name}&tempo={conductor.tempo}")
 }
 
-fn open_link() {
-  spelling = router.query("line") else return
+// The address may be behind when a reload comes, so the tab also keeps what it ought to say.
+task keep_draft {
+  restart on router.url, studio.tune, conductor.tempo
+
+  tune = studio.tune
+  draft = "{router.url} {tune.melody.spelling()} {tune.scale.name} {conductor.tempo}"
+  _ = Storage.set(:tab, draft_key, draft)
+}
+
+fn open_draft() {
+  draft = @draft_at_load else return
+  if draft.split(' ').list() is [address, line, mood, tempo] and address == router.url {
+    open(line, mood, tempo)
+  }
+}
+
+fn open(spelling: Str, mood: Str?, tempo: Str?) {
   melody = Melody.parse(spelling) else {
     toasts.show("The line in that link is damaged, so here's another.", kind: :warning)
     return
   }
 
-  studio.start_with(Tune {
-    melody,
-    scale: Scale.from_name(router.query("mood") else "") else :bright,
-  })
-
-  if router.query("tempo")?.to_int() is some(number) and Tempo.of(number) is some(tempo) {
-    conductor.set_tempo(tempo)
+  studio.start_with(Tune { melody, scale: Scale.from_name(mood else "") else :bright })
+  if tempo?.to_int() is some(number) and Tempo.of(number) is some(chosen) {
+    conductor.set_tempo(chosen)
   }
 }
 

@@ -18,8 +18,9 @@ test "a friend who opens the link gets the same line, mood and tempo" {
   expect friend.is_disabled("Undo")
 }
 
-test "a reload keeps the latest changes" {
+test "a reload keeps the latest changes, even if nothing can be stored" {
   tab = open_tab("/")
+  tab.set_storage_full(each(false, true))
   tab.click("Clear")
   tab.type("Tempo", "100")
   wait(1s)
@@ -48,26 +49,25 @@ test "an unknown mood or an impossible tempo doesn't spoil the line" {
 }
 
 type Edit = raise_note | erase_note | undo | mood(Scale) | tempo(Tempo)
-type Edits = List<(Edit, u8)> where it.size <= 5
 
 fn settings(tab: BrowserTab) -> (Text?, List<Text>, Text) {
   line = tab.attribute(css(".line.choir-0 .notes"), "d")
   (line, tab.texts(css(".controls [aria-pressed=true]")), tab.value("Tempo"))
 }
 
-test "however soon a reload comes, the page and its address keep every change" (edits: Edits) {
+// The address is written at 0 ms and at 400 ms, so the change comes in either of its rests.
+test "however soon a reload comes, the page and its address keep every kind of change" {
   set_time_limit(120s)
+  change: Edit = each(:raise_note, :erase_note, :undo, :mood(:open), :tempo(110))
   tab = open_tab("/")
-  for (change, delay_ms) in edits {
-    match change {
-      :raise_note => tab.press_in(css("#ceiling"), "up")
-      :erase_note => tab.press_in(css("#ceiling"), "backspace")
-      :undo => tab.press("ctrl+z")
-      :mood(scale) => tab.click(scale.label)
-      :tempo(tempo) => tab.type("Tempo", "{tempo}")
-    }
-
-    wait(Duration.from_ms(delay_ms))
+  for _ in 0..2 { tab.press_in(css("#ceiling"), "up") }
+  wait(each(0ms, 500ms))
+  match change {
+    :raise_note => tab.press("up")
+    :erase_note => tab.press("backspace")
+    :undo => tab.press("ctrl+z")
+    :mood(scale) => tab.click(scale.label)
+    :tempo(tempo) => tab.type("Tempo", "{tempo}")
   }
 
   before = settings(tab)
