@@ -80,8 +80,11 @@ function hasPhrase(samples, pitches, tickSeconds) {
     );
 }
 
+let isOffline = false;
+
 async function serveSite() {
   const server = createServer(async (request, response) => {
+    if (isOffline) return request.socket.destroy();
     const path = new URL(request.url, "http://127.0.0.1").pathname;
     const body = await readFile(join(process.env.SITE, path === "/" ? "index.html" : path)).catch(() => null);
     response.writeHead(body ? 200 : 404, { "content-type": path === "/" ? "text/html" : "text/javascript" });
@@ -159,6 +162,25 @@ async function listen(send) {
   await expectSoon("a pause is silent", `peak() < 0.001 && ear.context.state === "suspended"`);
   await run(`button("Sing").click()`);
   await expectSoon("the choir comes back", `peak() > 0.1`);
+
+  const openAfresh = async (line) => {
+    await run("window.isOld = true");
+    await send("Page.navigate", { url: `${site}/?line=${line.padEnd(32, "-")}&tempo=110` }, sessionId);
+    await expectSoon("the page loads afresh", `!window.isOld && Boolean(button("Sing"))`);
+  };
+  const expectRecovery = async (fault) => {
+    await run(`button("Sing").click()`);
+    await expectSoon(`it reports ${fault}`, `document.body.textContent.includes("can't be heard")`);
+    isOffline = false;
+    await run(`button("Pause").click()`);
+    await expectSoon("it pauses", `Boolean(button("Sing"))`);
+    await run(`button("Sing").click()`);
+    await expectSoon(`it gets over ${fault}`, `peak() > 0.1 && !document.body.textContent.includes("can't be heard")`);
+  };
+
+  await openAfresh("3".repeat(32));
+  isOffline = true;
+  await expectRecovery("a lost connection");
 
   // A page that's served without https has no audio thread.
   const source = "delete BaseAudioContext.prototype.audioWorklet";
