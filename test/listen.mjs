@@ -38,6 +38,13 @@ function installEar() {
     Object.assign(document.querySelector(`input[aria-label=${label}]`), { value }).dispatchEvent(
       new Event("input", { bubbles: true }),
     );
+  window.failOnce = (prototype, name) => {
+    const real = prototype[name];
+    prototype[name] = async () => {
+      prototype[name] = real;
+      throw new DOMException("A planted fault.", "InvalidStateError");
+    };
+  };
 }
 
 const sampleRate = 32000;
@@ -158,14 +165,17 @@ async function listen(send) {
   assert((await run("peak()")) < 0.9, "Forty voices overload.");
   await expectLines(8);
 
-  await run(`button("Pause").click()`);
-  await expectSoon("a pause is silent", `peak() < 0.001 && ear.context.state === "suspended"`);
+  const pauseForLong = async () => {
+    await run(`button("Pause").click()`);
+    await expectSoon("a pause is silent", `peak() < 0.001 && ear.context.state === "suspended"`);
+  };
+  await pauseForLong();
   await run(`button("Sing").click()`);
   await expectSoon("the choir comes back", `peak() > 0.1`);
 
-  const openAfresh = async (line) => {
+  const openAfresh = async () => {
     await run("window.isOld = true");
-    await send("Page.navigate", { url: `${site}/?line=${line.padEnd(32, "-")}&tempo=110` }, sessionId);
+    await send("Page.navigate", { url: `${site}/?line=${"3".repeat(32)}&tempo=110` }, sessionId);
     await expectSoon("the page loads afresh", `!window.isOld && Boolean(button("Sing"))`);
   };
   const expectRecovery = async (fault) => {
@@ -178,9 +188,15 @@ async function listen(send) {
     await expectSoon(`it gets over ${fault}`, `peak() > 0.1 && !document.body.textContent.includes("can't be heard")`);
   };
 
-  await openAfresh("3".repeat(32));
+  await openAfresh();
   isOffline = true;
   await expectRecovery("a lost connection");
+  await pauseForLong();
+  await run(`failOnce(AudioContext.prototype, "resume")`);
+  await expectRecovery("a device that's busy");
+  await openAfresh();
+  await run(`failOnce(Worklet.prototype, "addModule")`);
+  await expectRecovery("an audio thread that won't start");
 
   // A page that's served without https has no audio thread.
   const source = "delete BaseAudioContext.prototype.audioWorklet";
