@@ -33,7 +33,7 @@ pub view Caption() {
     <p>{hint()}</p>
     if speaker.status == :unavailable {
       <p role="alert" class="warning">
-        "The choir can't be heard here. It needs a recent browser, and an https address."
+        "The choir can't be heard. It needs a connection, a recent browser and an https address. It tries again when you next press Sing."
       </p>
     }
   </div>

@@ -17,6 +17,7 @@ pub action wake() {
 
   hush.stop()
   if @audio is none {
+    @status = :not_ready
     @audio = AudioContext(sample_rate: sample_rate, latency_hint: :balanced) catch _ {
       @status = :unavailable
       return
@@ -24,7 +25,16 @@ pub action wake() {
   }
 
   context = @audio else return
-  await context.resume() catch _ { @status = :unavailable }
+  await context.resume() catch _ { give_up() }
+}
+
+// The fault may pass, as when the connection was down, so the next `wake` starts afresh.
+action give_up() {
+  overlap if running
+
+  @status = :unavailable
+  context = @audio.take() else return
+  await context.close() catch _ { return }
 }
 
 pub fn sing(cue: Cue) { @unsent_cue = cue }
@@ -33,10 +43,10 @@ pub fn sing(cue: Cue) { @unsent_cue = cue }
 pub action hush() {
   restart if running
 
-  context = @audio else return
   sing(Cue.rest(0.0))
   await sleep(5s)
-  await context.suspend() catch _ { @status = :unavailable }
+  context = @audio else return
+  await context.suspend() catch _ { give_up() }
 }
 
 task send_cues {
@@ -44,7 +54,7 @@ task send_cues {
 
   context = @audio else return
   var (node, synth) = await sound.keep(context, () => Synth(), Synth.fill, channels: 2) else {
-    @status = :unavailable
+    give_up()
     return
   }
 
