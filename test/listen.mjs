@@ -38,6 +38,17 @@ function installEar() {
     Object.assign(document.querySelector(`input[aria-label=${label}]`), { value }).dispatchEvent(
       new Event("input", { bubbles: true }),
     );
+
+  // As with wireless headphones that have dozed off, no sound runs until the device wakes.
+  window.dozeOff = () => {
+    const awake = new Promise((resolve) => (window.wakeDevice = resolve));
+    const resume = AudioContext.prototype.resume;
+    AudioContext.prototype.resume = async function () {
+      await Promise.all([this.suspend(), awake]);
+      return resume.call(this);
+    };
+  };
+
   window.failOnce = (prototype, name) => {
     const real = prototype[name];
     prototype[name] = async () => {
@@ -197,6 +208,20 @@ async function listen(send) {
   await openAfresh();
   await run(`failOnce(Worklet.prototype, "addModule")`);
   await expectRecovery("an audio thread that won't start");
+
+  const expectPatience = async (when) => {
+    await run(`dozeOff(); button("Sing").click()`);
+    await expectSoon("it gets ready to sing", `Boolean(button("Pause"))`);
+    const beam = `document.querySelector(".beam").style.rotate`;
+    const start = await run(beam);
+    await sleep(1200);
+    assert.equal(await run(beam), start, `Notes go by unheard ${when}, while the device wakes.`);
+    await run("wakeDevice()");
+    await expectSoon(`the choir is heard ${when}`, `peak() > 0.1`);
+  };
+
+  await pauseForLong();
+  await expectPatience("after a long pause");
 
   // A page that's served without https has no audio thread.
   const source = "delete BaseAudioContext.prototype.audioWorklet";
