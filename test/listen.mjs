@@ -222,6 +222,11 @@ async function listen(send) {
 
   await pauseForLong();
   await expectPatience("after a long pause");
+  await openAfresh();
+  await expectPatience("at the start");
+  await openAfresh();
+  await run(`dozeOff(); button("Sing").click()`);
+  await expectSoon("it goes on without a device that never wakes", `Boolean(document.querySelector(".choir-1.joined"))`);
 
   // A page that's served without https has no audio thread.
   const source = "delete BaseAudioContext.prototype.audioWorklet";
