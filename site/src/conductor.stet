@@ -86,7 +86,7 @@ action keep_time() {
       and identical(cue.seconds, @tick_seconds)
   }
 
-  await until speaker.status != :not_ready
+  await until not speaker.is_waking
   var due = Clock.monotonic()
   while @performance is some(current) {
     speaker.sing(Cue(current, @tick_seconds))

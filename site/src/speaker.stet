@@ -6,7 +6,11 @@ import ./vowels { sample_rate }
 
 pub type Status = not_ready | ready | unavailable
 
+// With no audio device, a browser may never answer, and the round then goes on in silence.
+const longest_waking = 5s
+
 pub var status = Status.not_ready
+pub live is_waking = @status == :not_ready or wake.running
 
 var audio: AudioContext? = none
 var unsent_cue: Cue? = none
@@ -25,7 +29,7 @@ pub action wake() {
   }
 
   context = @audio else return
-  await context.resume() catch _ { give_up() }
+  await race(() => await context.resume(), () => await sleep(longest_waking)) catch _ { give_up() }
 }
 
 // The fault may pass, as when the connection was down, so the next `wake` starts afresh.
