@@ -113,6 +113,14 @@ export const bugs = [
     file: "speaker.stet", caughtBy: ["listen"],
     from: "{ @unsent_cue = cue }",
     to: "{ if cue.chord[0]?.syllable != :le { @unsent_cue = cue } }" },
+  { title: "a pause skips to the next beat",
+    file: "performance.stet", caughtBy: ["prove"],
+    from: "@now -= @now % ticks_per_beat",
+    to: "@now = place_of(@now + @now % ticks_per_beat)" },
+  { title: "a pause ends with a beat of the old line",
+    file: "conductor.stet", caughtBy: ["conductor.tests"],
+    from: "paused.resume(studio.round,",
+    to: "paused.resume(copy paused.round," },
   { title: "a cue lasts twice as long",
     file: "synth.stet", caughtBy: ["synth.tests"],
     from: "samples_in(cue.seconds)",
