@@ -7,16 +7,19 @@ comes in where it clashes least with those already singing. You needn't read mus
     stet release        # writes the site to site/dist
 
 It's written in Stet, whose pages are experimental, and has been tried only in Chromium. The sound
-needs https or localhost. Elsewhere the page says so, and plays silently.
+needs https or localhost. Elsewhere the page says so, and plays silently. It does the same if the
+synthesizer can't be loaded, and tries again at the next Sing.
 
 ## Using it
 
 - **Press Sing,** or **drag around the dome** to draw: outward is higher, and time runs clockwise.
   Erase leaves a rest. You can also borrow a tune, or draw with the arrow keys.
 - **Redraw while they sing.** When you let go, the entrances are chosen again, and on the next whole
-  beat every choir moves to its new place in the new line. Escape abandons a stroke.
-- **Pick a choir** in the table to see every entrance that it tried, and point at one to see where
-  it would have clashed.
+  beat every choir moves to its new place in the new line. Escape or Undo abandons a stroke, as does
+  a touch that the system cancels. Any other interruption keeps what you've drawn.
+- **Pause,** and Sing goes on from the start of the beat that was cut short.
+- **Pick a choir** in the table to see every entrance that it tried, and point at one, with the
+  mouse or the arrow keys, to see where it would have clashed.
 - **Copy link** shares the line, the mood and the tempo. **Save audio** makes a WAV file of a whole
   performance.
 
@@ -30,6 +33,8 @@ needs https or localhost. Elsewhere the page says so, and plays silently.
   octave. A tie goes to the shorter delay, then the smaller shift, and then the lower one.
 - Live, each singer gets quieter as more choirs join. In a saved file, each sings at its final level
   throughout, so the opening is softer.
+- A reload keeps the line, the mood and the tempo, but not the number of choirs or what could be
+  undone. Once the tab is closed, only its address has them.
 
 ## The rules that it keeps
 
@@ -39,10 +44,10 @@ proves that file right, so it's the one to read.
 
 | Rule | Proved | Only tested |
 |-|-|-|
-| Every voice sings the same steps and lengths, shifted as a whole | Each voice that has joined is given the line's own notes and rests, half beat for half beat, at one delay, one shift and one octave (voices.stet, performance.stet). The speaker is handed just those notes, as a *cue*, and no half beat goes by without one (conductor.stet). When the synthesizer begins a cue, each singer aims at its own pitch or at silence, until the next (synth.stet) | Turning a stroke into steps. That the page passes on the latest line. That each cue reaches the audio thread, and is begun before the next replaces it. That a singer's sound has the pitch that it aims at, even in the shortest note |
+| Every voice sings the same steps and lengths, shifted as a whole | Each voice that has joined is given the line's own notes and rests, half beat for half beat, at one delay, one shift and one octave, until the line or the mood is changed (voices.stet, performance.stet). The speaker is handed just those notes, as a *cue*, and no half beat goes by without one (conductor.stet, app.stet). Resuming skips nothing, and repeats at most the beat that was cut short (performance.stet). When the synthesizer begins a cue, each singer aims at its own pitch or at silence, until the next (synth.stet) | Turning a stroke into steps. That the page passes on the latest line. That each cue reaches the audio thread, and is begun before the next replaces it. That a singer's sound has the pitch that it aims at, even in the shortest note |
 | Each new choir takes the available entrance with the fewest clashes | No available entrance has fewer clashes than the one chosen, whether they're counted between choirs (round.stet) or among the pitches that their voices are given (harmony.stet). No two choirs share a delay, and none clashes with itself. The ranking has every available entrance, in order (entrances.stet) | How ties go, which is compared with a plain search |
-| All entrances fall on whole beats | Choirs join, leave and take up a new line only on a whole beat, and the next one joins just when its copy begins (performance.stet). All forty voices take up a cue on the same sample (synth.stet) | That a pause ends on a whole beat. That the beats are evenly spaced in time |
-| Adding voices never overloads the volume | Every sample that the synthesizer puts out is under full scale, because it ends in a limiter, which checks each one at run time. In any cue, live or saved, the voices' shares of power add up to no more than a fixed amount, and each singer aims at its share (synth.stet) | That a singer's sound has that power. That the choir is loud enough, and that on three sample lines it never needs the limiter |
+| All entrances fall on whole beats | Choirs join, leave and take up a new line only on a whole beat, and the next one joins just when its copy begins (performance.stet). All forty voices take up a cue on the same sample (synth.stet) | That the page resumes on a whole beat. That the beats are evenly spaced in time, as long as the page never stalls for over 60 ms. On a slow device, a redraw can, and the note that's being sung is then held too long |
+| Adding voices never overloads the volume | Every sample that the synthesizer puts out is under full scale, because it ends in a limiter, which checks each one at run time. In any cue, live or saved, the voices' shares of power add up to no more than a fixed amount, and each singer aims at its share (synth.stet) | That a singer's sound has that power. That the choir is loud enough, and that on three sample lines it never needs the limiter. On some other lines, that does catch a few peaks |
 
 - **The WAV file.** It's proved that its score gives each voice its own part or silence, and nothing
   to a choir that isn't wanted (recording.stet). That no note or choir is left out is only tested,
@@ -70,6 +75,7 @@ follows the notes of only the first choir. No test says that it sounds beautiful
 | The page's state | studio, conductor, speaker, spotlight, link |
 | The views | app, dome, vault, lines, gallery, beam, caption, controls, keyboard, choirs, ranking, words |
 
-It uses Stet's look, icons, toasts, shortcuts, extra/undo and extra/data_table. The map of entrances
-is an SVG and not a data table, since it's a heat map with nothing to sort. It has no tooltips,
-which would cover the neighboring squares, so a line above it describes the one that's pointed at.
+It uses Stet's look, icons, toasts, shortcuts, list_keys, extra/undo and extra/data_table. The map
+of entrances is an SVG and not a data table, since it's a heat map with nothing to sort. It has no
+tooltips, which would cover the neighboring squares, so a line above it describes the one that's
+pointed at.
