@@ -2,13 +2,9 @@
 // Page tests run on a simulated clock, so they can't hear anything. This plays the built site in
 // Chromium in real time, and measures what reaches the loudspeaker.
 import assert from "node:assert/strict";
-import { spawn } from "node:child_process";
-import { once } from "node:events";
-import { mkdtemp, readFile, rm, writeFile } from "node:fs/promises";
-import { createServer } from "node:http";
-import { tmpdir } from "node:os";
-import { join } from "node:path";
 import { setTimeout as sleep } from "node:timers/promises";
+import { network, withChromium } from "./lib/chromium.mjs";
+import { sampleRate, strengthOf } from "./lib/pitch.mjs";
 
 // This runs in the page before its own script, and taps whatever is connected to the loudspeaker.
 function installEar() {
@@ -31,13 +27,8 @@ function installEar() {
     ear.getFloatFrequencyData(bins);
     return bins[Math.round((hertz * ear.fftSize) / ear.context.sampleRate)];
   };
-  window.button = (text) => [...document.querySelectorAll("button")].find((it) => it.textContent.trim() === text);
   window.linesShown = () =>
     [...document.querySelectorAll(".line .notes")].filter((it) => it.checkVisibility({ opacityProperty: true })).length;
-  window.slide = (label, value) =>
-    Object.assign(document.querySelector(`input[aria-label=${label}]`), { value }).dispatchEvent(
-      new Event("input", { bubbles: true }),
-    );
 
   // As with wireless headphones that have dozed off, no sound runs until the device wakes.
   window.dozeOff = () => {
@@ -56,19 +47,6 @@ function installEar() {
       throw new DOMException("A planted fault.", "InvalidStateError");
     };
   };
-}
-
-const sampleRate = 32000;
-
-// How much of this pitch the samples have, in a band that's wide enough for a singer's vibrato.
-function strengthOf(pitch, samples) {
-  const strengths = [-0.2, -0.1, 0, 0.1, 0.2].map((detuning) => {
-    const turn = (2 * Math.PI * 440 * 2 ** ((pitch + detuning - 69) / 12)) / sampleRate;
-    const faded = samples.map((sample, i) => sample * Math.sin((Math.PI * i) / samples.length));
-    const along = (wave) => faded.reduce((total, sample, i) => total + sample * wave(turn * i), 0);
-    return Math.hypot(along(Math.cos), along(Math.sin));
-  });
-  return Math.hypot(...strengths);
 }
 
 // Where a sound begins, after a quarter of a second or more of quiet.
@@ -98,60 +76,19 @@ function hasPhrase(samples, pitches, tickSeconds) {
     );
 }
 
-let isOffline = false;
-
-async function serveSite() {
-  const server = createServer(async (request, response) => {
-    if (isOffline) return request.socket.destroy();
-    const path = new URL(request.url, "http://127.0.0.1").pathname;
-    const body = await readFile(join(process.env.SITE, path === "/" ? "index.html" : path)).catch(() => null);
-    response.writeHead(body ? 200 : 404, { "content-type": path === "/" ? "text/html" : "text/javascript" });
-    response.end(body);
-  });
-  await once(server.listen(0, "127.0.0.1").unref(), "listening");
-  return `http://127.0.0.1:${server.address().port}`;
-}
-
-// Returns a function that sends a DevTools command, and waits for its result.
-function connectTo(chromium) {
-  const waiting = [];
-  let unread = "";
-  chromium.stdio[4].setEncoding("utf8").on("data", (text) => {
-    const messages = (unread + text).split("\0");
-    unread = messages.pop();
-    for (const { id, result } of messages.map((it) => JSON.parse(it))) waiting[id]?.(result);
-  });
-  return (method, params, sessionId) =>
-    new Promise((resolve) => {
-      const id = waiting.push(resolve) - 1;
-      chromium.stdio[3].write(JSON.stringify({ id, method, params, sessionId }) + "\0");
-    });
-}
-
-async function listen(send) {
-  const { targetId } = await send("Target.createTarget", { url: "about:blank" });
-  const { sessionId } = await send("Target.attachToTarget", { targetId, flatten: true });
-  const run = async (expression) =>
-    (await send("Runtime.evaluate", { expression, userGesture: true, returnByValue: true }, sessionId))?.result.value;
-  const expectSoon = async (what, condition) => {
-    for (let tries = 0; !(await run(condition)); tries += 1) {
-      assert(tries < 300, `It never happened that ${what}.`);
-      await sleep(100);
-    }
-  };
+async function listen(openTab) {
+  const { send, run, visit, install, expectSoon } = await openTab();
   const expectLines = (count) =>
     expectSoon(
       `the dome settles on ${count} of its lines`,
       `!document.getAnimations().some((it) => it.transitionProperty === "opacity") && linesShown() === ${count}`,
     );
 
-  await send("Page.enable", {}, sessionId);
-  await send("Page.addScriptToEvaluateOnNewDocument", { source: `(${installEar})()` }, sessionId);
-  const site = await serveSite();
+  await install(installEar);
 
   // One choir sings a new note on every half beat, and this follows its bass. The phrase comes
   // around every eight seconds, in case a busy machine makes the sound skip.
-  await send("Page.navigate", { url: `${site}/?line=${"345678----------".repeat(2)}&mood=open&tempo=60` }, sessionId);
+  await visit(`/?line=${"345678----------".repeat(2)}&mood=open&tempo=60`);
   await expectSoon("the phrase loads", `button("Open")?.ariaPressed === "true"`);
   await run(`slide("Choirs", 1); button("Sing").click()`);
   const deadline = Date.now() + 60_000;
@@ -165,7 +102,7 @@ async function listen(send) {
   await run(`button("Pause").click(); slide("Choirs", 8)`);
   await expectLines(1);
 
-  await send("Page.navigate", { url: `${site}/?line=${"3".repeat(32)}&tempo=110` }, sessionId);
+  await visit(`/?line=${"3".repeat(32)}&tempo=110`);
   await expectSoon("the page loads", `Boolean(button("Sing"))`);
 
   await run(`button("Sing").click()`);
@@ -186,13 +123,13 @@ async function listen(send) {
 
   const openAfresh = async () => {
     await run("window.isOld = true");
-    await send("Page.navigate", { url: `${site}/?line=${"3".repeat(32)}&tempo=110` }, sessionId);
+    await visit(`/?line=${"3".repeat(32)}&tempo=110`);
     await expectSoon("the page loads afresh", `!window.isOld && Boolean(button("Sing"))`);
   };
   const expectRecovery = async (fault) => {
     await run(`button("Sing").click()`);
     await expectSoon(`it reports ${fault}`, `document.body.textContent.includes("can't be heard")`);
-    isOffline = false;
+    network.isOffline = false;
     await run(`button("Pause").click()`);
     await expectSoon("it pauses", `Boolean(button("Sing"))`);
     await run(`button("Sing").click()`);
@@ -200,7 +137,7 @@ async function listen(send) {
   };
 
   await openAfresh();
-  isOffline = true;
+  network.isOffline = true;
   await expectRecovery("a lost connection");
   await pauseForLong();
   await run(`failOnce(AudioContext.prototype, "resume")`);
@@ -229,32 +166,12 @@ async function listen(send) {
   await expectSoon("it goes on without a device that never wakes", `Boolean(document.querySelector(".choir-1.joined"))`);
 
   // A page that's served without https has no audio thread.
-  const source = "delete BaseAudioContext.prototype.audioWorklet";
-  await send("Page.addScriptToEvaluateOnNewDocument", { source }, sessionId);
-  await send("Page.reload", {}, sessionId);
+  await install(() => delete BaseAudioContext.prototype.audioWorklet);
+  await send("Page.reload");
   await expectSoon("the page loads again", `Boolean(button("Sing"))`);
   await run(`button("Sing").click()`);
   await expectSoon("it explains the silence", `document.body.textContent.includes("can't be heard")`);
   await expectSoon("the round goes on", `document.body.textContent.includes("40 voices are singing")`);
 }
 
-const profile = await mkdtemp(join(tmpdir(), "forty-voices-"));
-const flags = ["--headless", "--mute-audio", "--remote-debugging-pipe", `--user-data-dir=${profile}`];
-
-// Chromium's own sandbox isn't available to root, which is who a container's tests run as.
-if (process.getuid?.() === 0) flags.push("--no-sandbox");
-
-const chromium = spawn(process.env.CHROME_PATH ?? "chromium", flags, {
-  stdio: ["ignore", "ignore", "ignore", "pipe", "pipe"],
-});
-
-try {
-  await once(chromium, "spawn");
-  await listen(connectTo(chromium));
-} catch (error) {
-  if (error.code !== "ENOENT") throw error;
-  await writeFile(process.env.SKIP_FILE, "Chromium isn't installed.");
-} finally {
-  if (chromium.pid && chromium.kill()) await once(chromium, "close");
-  await rm(profile, { recursive: true, force: true, maxRetries: 10 });
-}
+await withChromium(listen);
