@@ -62,12 +62,14 @@ function installRecorder(recorderSource) {
   };
 }
 
+export const openingTune = { line: "33313344666666--44445577553333--", mood: "bright", choirs: 8, tempo: 75 };
 export const stair = { line: "345678----------".repeat(2), mood: "open", choirs: 1 };
 export const stairPitches = [44, 46, 48, 51, 53, 56];
 
 async function withTune(openTab, { line, mood, choirs, tempo }, use) {
   const tab = await openTab();
   try {
+    await tab.send("Emulation.setDeviceMetricsOverride", { width: 390, height: 800, deviceScaleFactor: 1, mobile: false });
     await tab.send("Page.setBypassCSP", { enabled: true });
     await tab.send("Page.setDownloadBehavior", { behavior: "deny" });
     await tab.install(`() => (${installRecorder})(${defineRecorder})`);
@@ -115,3 +117,19 @@ export const stalling = (stalls) => (tab) =>
       stall(seconds);
     }
   })()`);
+
+export const slowDown = (tab) => tab.send("Emulation.setCPUThrottlingRate", { rate: 4 });
+
+// Drags the mouse through these places and steps, and returns a function that lets go.
+export async function drag(tab, path) {
+  const { x, y, width } = await tab.run(`document.querySelector("#ceiling").getBoundingClientRect().toJSON()`);
+  const rings = await tab.run(`[...document.querySelectorAll(".ring")].map((it) => it.r.baseVal.value)`);
+  const mouse = (type, [place, step]) => {
+    const [angle, radius] = [(2 * Math.PI * (place + 0.5)) / 32, (rings[step] * width) / 1000];
+    const point = { x: x + width / 2 + radius * Math.sin(angle), y: y + width / 2 - radius * Math.cos(angle) };
+    return tab.send("Input.dispatchMouseEvent", { type, button: "left", clickCount: 1, ...point });
+  };
+  await mouse("mousePressed", path[0]);
+  for (const point of path.slice(1)) await mouse("mouseMoved", point);
+  return () => mouse("mouseReleased", path.at(-1));
+}
