@@ -1,16 +1,11 @@
 // Keeps time, and tells the speaker what to sing.
 import ./melody { ticks_per_beat }
 import ./performance { ChoirCount, Performance }
+import ./playhead { Tempo }
 import ./round { Choir, choir_count }
 import ./speaker
 import ./studio
 import ./synth { Cue }
-
-pub const slowest = 40
-pub const fastest = 110
-
-// In beats a minute.
-pub type Tempo = Int where slowest <= it <= fastest
 
 pub var tempo: Tempo = 75
 pub live tick_seconds = 60.0 / F64(@tempo * ticks_per_beat)

@@ -8,6 +8,7 @@ import ./entrances { Tune }
 import ./round { choir_count }
 import ./keyboard { KeyboardHelp }
 import ./link
+import ./playhead { fastest, slowest }
 import ./recording { record }
 import ./melody { Melody }
 import ./scale { Scale }
@@ -100,8 +101,8 @@ view Singing() {
       <input
         type="range"
         aria-label="Tempo"
-        min={conductor.slowest}
-        max={conductor.fastest}
+        min={slowest}
+        max={fastest}
         value={conductor.tempo}
         on.input={conductor.set_tempo(value)}
       />

@@ -2,9 +2,10 @@
 import browser
 import router
 import widgets/toasts
-import ./conductor { Tempo }
+import ./conductor
 import ./entrances { Tune }
 import ./melody { Melody }
+import ./playhead { Tempo }
 import ./scale { Scale }
 import ./studio
 

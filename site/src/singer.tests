@@ -1,4 +1,4 @@
-import ./conductor { fastest }
+import ./playhead { fastest }
 import ./entrances { allows_shift }
 import ./scale { Scale }
 import ./sound_helpers { loudness, strength_at }

@@ -1,6 +1,7 @@
-import ./conductor { fastest, longest_catch_up }
+import ./conductor { longest_catch_up }
 import ./helpers { tune_of }
 import ./performance { Performance }
+import ./playhead { fastest }
 import ./round { Round }
 import ./songbook { Song }
 import ./sound_helpers { both_ears, has_pitch, loudness }

@@ -1,0 +1,75 @@
+// Keeps a performance in time, by counting samples of its sound.
+import ./melody { ticks_per_beat }
+import ./performance { ChoirCount, Performance }
+import ./round { Round }
+import ./vowels { sample_rate }
+
+pub const slowest = 40
+pub const fastest = 110
+
+// In beats a minute.
+pub type Tempo = Int where slowest <= it <= fastest
+
+// What the listener has asked to hear.
+pub data Plan { round: Round, choirs: ChoirCount, tempo: Tempo }
+
+// Each sample adds the tempo to a tick's progress, and what's over is carried into the next tick.
+// So the beat doesn't drift, though a tick is seldom a whole number of samples.
+const whole_tick = 60 * sample_rate / ticks_per_beat
+
+type Progress = Int where 0 <= it < whole_tick
+
+pub type Playhead {
+  pub readonly performance: Performance,
+  pub readonly progress: Progress,
+  // A tick ends at the tempo that it began with.
+  pub readonly tempo: Tempo,
+  pub plan: Plan,
+}
+
+pub fn Playhead.new(plan: Plan) -> Playhead {
+  Playhead { performance: Performance(plan.round), progress: 0, tempo: plan.tempo, plan }
+}
+
+// How far it is around the lap. A minute has 1,920,000 samples, so that's what a beat counts for.
+pub spec fn Playhead.position(self) -> Int { 960_000 * @performance.now + @progress }
+
+// Moves on by a sample, and returns whether that begins a tick.
+pub fn Playhead.step(edit self) -> Bool {
+  claim @position() == (old @position() + old @tempo) % (16 * 1_920_000) and @plan == old @plan
+  claim result == (@performance.now != old @performance.now)
+  claim @tempo == if result { @plan.tempo } else { old @tempo }
+
+  // The line and the choirs change on the first sample of a whole beat, and on no other.
+  claim if result and @performance.now % 2 == 0 {
+    @performance.round == @plan.round and @performance.choirs_singing <= @plan.choirs
+  } else {
+    @performance.round == old @performance.round
+      and @performance.choirs_singing == old @performance.choirs_singing
+  }
+
+  if @progress + @tempo < whole_tick {
+    @progress += @tempo
+    return false
+  }
+
+  @progress += @tempo - whole_tick
+  @tempo = @plan.tempo
+  @performance.advance(@plan.round, @plan.choirs)
+  true
+}
+
+pub fn Playhead.resume(edit self, plan: Plan) {
+  // It goes back to the very start of the beat that was cut short.
+  claim @position() == old @position() - old @position() % 1_920_000
+
+  @performance.resume(plan.round, plan.choirs)
+  (@progress, @tempo, @plan) = (0, plan.tempo, plan)
+}
+
+fn Playhead.time_for(self, progress: Int) -> Duration {
+  1s * progress.ceil_div(@tempo) / sample_rate
+}
+
+pub fn Playhead.tick_length(self) -> Duration { @time_for(whole_tick) }
+pub fn Playhead.time_to_next_tick(self) -> Duration { @time_for(whole_tick - @progress) }
