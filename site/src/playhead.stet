@@ -59,9 +59,17 @@ pub fn Playhead.step(edit self) -> Bool {
   true
 }
 
+// It's at the very start of the beat that was cut short, with whatever has been changed since.
+pub spec fn Playhead.resumes(self, paused: Playhead, plan: Plan) -> Bool {
+  @position() == paused.position() - paused.position() % 1_920_000
+    and @plan == plan
+    and @tempo == plan.tempo
+    and @performance.round == plan.round
+    and @performance.choirs_singing == min(paused.performance.choirs_singing, plan.choirs)
+}
+
 pub fn Playhead.resume(edit self, plan: Plan) {
-  // It goes back to the very start of the beat that was cut short.
-  claim @position() == old @position() - old @position() % 1_920_000
+  claim @resumes(old self, plan)
 
   @performance.resume(plan.round, plan.choirs)
   (@progress, @tempo, @plan) = (0, plan.tempo, plan)

@@ -55,8 +55,8 @@ pub type Synth {
   claim @seats.size == 40
 
 // Each singer aims at its own tone's pitch, with its share of the power, or else at silence.
-spec fn are_singing(seats: [Seat], cue: Cue) -> Bool {
-  every voice, seat in seats {
+pub spec fn Synth.is_singing(self, cue: Cue) -> Bool {
+  every voice, seat in @seats {
     (pitch, level) = seat.singer.aim()
     match cue.chord[voice] {
       some(tone) => pitch == F64(tone.pitch) and identical(level, voice_power(cue.choirs).sqrt())
@@ -90,8 +90,8 @@ pub fn Synth.schedule(edit self, cue: Cue) {
   @next_cue = cue
 }
 
-fn Synth.begin(edit self, cue: Cue) {
-  claim are_singing(@seats, cue)
+pub fn Synth.begin(edit self, cue: Cue) {
+  claim @is_singing(cue)
 
   @samples_left_in_cue = samples_in(cue.seconds)
   level = voice_power(cue.choirs).sqrt()
@@ -103,7 +103,7 @@ fn Synth.begin(edit self, cue: Cue) {
 fn Synth.mix(edit self) -> Stereo {
   // All forty take up a cue on the same sample, and keep to it until the next.
   claim if old @samples_left_in_cue == 0 and old @next_cue is some(cue) {
-    are_singing(@seats, cue)
+    @is_singing(cue)
   } else {
     every voice, seat in @seats {
       identical(seat.singer.aim(), (old @seats)[voice].singer.aim())
@@ -123,6 +123,11 @@ fn Synth.mix(edit self) -> Stereo {
   @hall.resound(Stereo { left, right })
 }
 
+pub fn Synth.next_frame(edit self) -> Stereo {
+  mixed = @mix()
+  @limiter.limit(mixed)
+}
+
 // Fills the block with left and right samples by turns.
 pub fn Synth.fill(edit self, edit block: [F32]) {
   require block.size % 2 == 0
@@ -131,8 +136,7 @@ pub fn Synth.fill(edit self, edit block: [F32]) {
   claim every sample in block { sample.abs() < 1.0 }
 
   for frame in 0..block.size / 2 {
-    mixed = @mix()
-    sound = @limiter.limit(mixed)
+    sound = @next_frame()
     block[2 * frame] = F32(sound.left)
     block[2 * frame + 1] = F32(sound.right)
   }

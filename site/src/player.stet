@@ -1,0 +1,81 @@
+// Sings the round by itself on the browser's audio thread, so that a busy page can't make it late.
+import ./playhead { Playhead }
+import ./synth { Cue, Synth }
+import ./volume { Stereo, ceiling }
+
+// The sound begins on the beat that `sing` has got to. From then on a player keeps its own place,
+// and takes just the plan.
+pub type Order = sing(Playhead) | stop
+
+pub type Player { synth: Synth, playhead: Playhead? = none, has_begun: Bool = false }
+  // At every sample, the singers aim at just what the performance has for them.
+  claim match @playhead {
+    some(playhead) => @synth.is_singing(Cue(playhead.performance, 0.0))
+    none => @synth.is_singing(Cue.rest(0.0)) and not @has_begun
+  }
+
+pub fn Player.new() -> Player { Player { synth: Synth() } }
+
+// Returns where the sound has got to, or none if it hasn't begun.
+pub fn Player.obey(edit self, order: Order) -> Playhead? {
+  claim (result is not none) == old @has_begun
+  claim (@playhead is none) == (order is :stop)
+
+  // However late an order comes, it can't move the sound, or change the tick that's being sung.
+  claim if (result, old @playhead) is (some(heard), some(before)) {
+    heard.performance == before.performance
+      and heard.progress == before.progress
+      and heard.tempo == before.tempo
+  }
+
+  claim if (order, @playhead) is (:sing(given), some(kept)) {
+    kept.plan == given.plan
+      and @has_begun == old @has_begun
+      and if @has_begun { result == kept } else { kept.resumes(given, given.plan) }
+  }
+
+  :sing(given) = order else return @stop()
+  if @has_begun and edit @playhead is some(playhead) {
+    playhead.plan = given.plan
+    return playhead
+  }
+
+  var first = given
+  first.resume(given.plan)
+  @synth.begin(Cue(first.performance, 0.0))
+  @playhead = first
+  none
+}
+
+fn Player.stop(edit self) -> Playhead? {
+  heard = if @has_begun { @playhead } else { none }
+  (@playhead, @has_begun) = (none, false)
+  @synth.begin(Cue.rest(0.0))
+  heard
+}
+
+fn Player.next_frame(edit self) -> Stereo {
+  claim result.left.abs() <= ceiling and result.right.abs() <= ceiling
+
+  sound = @synth.next_frame()
+  if edit @playhead is some(playhead) {
+    @has_begun = true
+    if playhead.step() { @synth.begin(Cue(playhead.performance, 0.0)) }
+  }
+
+  sound
+}
+
+// Fills the block with left and right samples by turns.
+pub fn Player.fill(edit self, edit block: [F32]) {
+  require block.size % 2 == 0
+
+  // Whatever is sung, and by however many, no sample overloads.
+  claim every sample in block { sample.abs() < 1.0 }
+
+  for frame in 0..block.size / 2 {
+    sound = @next_frame()
+    block[2 * frame] = F32(sound.left)
+    block[2 * frame + 1] = F32(sound.right)
+  }
+}
