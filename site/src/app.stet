@@ -5,14 +5,19 @@ import ./controls { Controls }
 import ./dome { Dome }
 import ./conductor
 import ./performance { Performance }
+import ./player { Player }
+import ./playhead { Playhead }
 import ./recording
 import ./speaker
+import ./synth { Synth }
 
-// Every note that's played comes from the conductor, whose claims say which those are.
-claim never uses speaker.sing except [conductor.keep_time, speaker.hush]
+// Every note that's played comes from the player, whose claims say which those are, and only the
+// conductor gives it orders.
+claim never uses Synth.begin except [Player.obey, Player.fill, recording.record]
+claim never uses speaker.tell except [conductor.keep_time, conductor.fall_silent]
 
-// Only the code that sings each tick may move on to the next.
-claim never uses Performance.advance except [conductor.keep_time, recording.record]
+// Only the code that sings each tick, or follows it, may move on to the next.
+claim never uses Performance.advance except [Player.fill, conductor.keep_time, recording.record]
 
 view Page() {
   <main class="dark" on.keydown={keyboard.press_on_page(event)}>

@@ -1,19 +1,22 @@
-// Keeps time, and tells the speaker what to sing.
+// Tells the speaker what to sing, and keeps the picture in time with the sound.
 import ./melody { ticks_per_beat }
-import ./performance { ChoirCount, Performance }
-import ./playhead { Tempo }
+import ./performance { ChoirCount }
+import ./playhead { Plan, Playhead, Tempo }
 import ./round { Choir, choir_count }
 import ./speaker
 import ./studio
-import ./synth { Cue }
+import ./vowels { samples_in }
 
 pub var tempo: Tempo = 75
 pub live tick_seconds = 60.0 / F64(@tempo * ticks_per_beat)
 
 pub var choirs_wanted: ChoirCount = choir_count
 
+live plan = Plan { round: studio.round, choirs: @choirs_wanted, tempo: @tempo }
+
 // There's a performance from the first note on, and it's kept through a pause.
-pub var performance: Performance? = none
+var playhead: Playhead? = none
+pub live performance = @playhead?.performance
 pub live is_singing = keep_time.running
 
 pub fn set_tempo(chosen: Tempo) { @tempo = chosen }
@@ -22,11 +25,7 @@ pub fn set_choirs(count: ChoirCount) { @choirs_wanted = count }
 pub fn sing() {
   if @is_singing or studio.tune.melody.is_silent() { return }
 
-  if edit @performance is some(paused) {
-    paused.resume(studio.round, @choirs_wanted)
-  } else {
-    @performance = Performance(studio.round)
-  }
+  if edit @playhead is some(paused) { paused.resume(@plan) } else { @playhead = Playhead(@plan) }
 
   speaker.wake()
   keep_time()
@@ -39,7 +38,15 @@ pub fn sing_unless_paused() {
 
 pub fn pause() {
   keep_time.stop()
-  speaker.hush()
+  fall_silent()
+  speaker.doze()
+}
+
+// After a stall, the sound may have got further than the picture.
+action fall_silent() {
+  skip if running
+
+  if await speaker.tell(:stop) is some(heard) { @playhead = heard }
 }
 
 pub fn toggle() {
@@ -48,7 +55,8 @@ pub fn toggle() {
 
 fn stop() {
   pause()
-  @performance = none
+  fall_silent.stop()
+  @playhead = none
 }
 
 pub fn start_over() {
@@ -62,36 +70,41 @@ task stop_when_cleared {
   stop()
 }
 
-// After a delay longer than this, as when a laptop sleeps, the choir doesn't rush to catch up.
-pub const longest_catch_up = 100ms
+// The audio thread works in blocks, so asking it again any sooner would get the same answer.
+const shortest_wait = 10ms
 
+// The player keeps its own time. This asks where it is as each tick falls due, and passes on a new
+// plan at once.
 action keep_time() {
   restart if running
 
-  // No tick goes by without a cue.
-  claim before Performance.advance(_, _, _) {
-    speaker.sing called and after Performance.advance returned _ { speaker.sing called }
-  }
+  // The player is always given the latest line, number of choirs and tempo.
+  claim before speaker.tell(order) { order is :sing(given) and given.plan == @plan }
 
-  // Each cue is what the performance is singing at that moment, and lasts for a tick.
-  claim before speaker.sing(cue) {
-    @performance is some(sung)
-      and cue.chord == sung.chord()
-      and cue.choirs == sung.choirs_singing
-      and identical(cue.seconds, @tick_seconds)
-  }
+  await until not speaker.is_waking and not fall_silent.running
+  var guess = @playhead else return
+  guess.resume(@plan)
+  loop {
+    asked = Clock.monotonic()
+    current = await speaker.tell(:sing(copy guess)) else guess
+    @playhead = current
 
-  await until not speaker.is_waking
-  var due = Clock.monotonic()
-  while @performance is some(current) {
-    speaker.sing(Cue(current, @tick_seconds))
-
-    now = Clock.monotonic()
-    if now - due > longest_catch_up { due = now }
-    due += 1m / (@tempo * ticks_per_beat)
-    await sleep(due - now)
-    if edit @performance is some(playing) { playing.advance(studio.round, @choirs_wanted) }
+    due = asked + max(current.time_to_next_tick(), shortest_wait)
+    await race(() => await sleep(due - Clock.monotonic()), () => await until @plan != current.plan)
+    guess = guess_after(current, Clock.monotonic() - asked)
+    guess.plan = @plan
   }
+}
+
+// After a delay longer than this, as when a laptop sleeps, a silent round doesn't rush to catch up.
+const longest_catch_up = 100ms
+
+// Until there's sound to follow, the round goes by the page's clock.
+fn guess_after(take playhead: Playhead, elapsed: Duration) -> Playhead {
+  expected = playhead.time_to_next_tick()
+  counted = if elapsed - expected > longest_catch_up { expected } else { elapsed }
+  for _ in 0..samples_in(counted.float_seconds()) { _ = playhead.step() }
+  playhead
 }
 
 // Before the singing begins, every choir that's wanted is on show.

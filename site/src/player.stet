@@ -10,8 +10,8 @@ pub type Order = sing(Playhead) | stop
 pub type Player { synth: Synth, playhead: Playhead? = none, has_begun: Bool = false }
   // At every sample, the singers aim at just what the performance has for them.
   claim match @playhead {
-    some(playhead) => @synth.is_singing(Cue(playhead.performance, 0.0))
-    none => @synth.is_singing(Cue.rest(0.0)) and not @has_begun
+    some(playhead) => @synth.is_singing(Cue(playhead.performance))
+    none => @synth.is_singing(Cue.rest()) and not @has_begun
   }
 
 pub fn Player.new() -> Player { Player { synth: Synth() } }
@@ -42,7 +42,7 @@ pub fn Player.obey(edit self, order: Order) -> Playhead? {
 
   var first = given
   first.resume(given.plan)
-  @synth.begin(Cue(first.performance, 0.0))
+  @synth.begin(Cue(first.performance))
   @playhead = first
   none
 }
@@ -50,7 +50,7 @@ pub fn Player.obey(edit self, order: Order) -> Playhead? {
 fn Player.stop(edit self) -> Playhead? {
   heard = if @has_begun { @playhead } else { none }
   (@playhead, @has_begun) = (none, false)
-  @synth.begin(Cue.rest(0.0))
+  @synth.begin(Cue.rest())
   heard
 }
 
@@ -60,7 +60,7 @@ fn Player.next_frame(edit self) -> Stereo {
   sound = @synth.next_frame()
   if edit @playhead is some(playhead) {
     @has_begun = true
-    if playhead.step() { @synth.begin(Cue(playhead.performance, 0.0)) }
+    if playhead.step() { @synth.begin(Cue(playhead.performance)) }
   }
 
   sound

@@ -10,6 +10,9 @@ import ./vowels { sample_rate, samples_in }
 const channels = 2
 const bytes_per_sample = 2
 
+// The silence before the first note.
+const lead_in_seconds = 0.06
+
 spec fn is_part_of(round: Round, choirs: ChoirCount, tick: Int, chord: Chord) -> Bool {
   every voice in 0..40 {
     chord[voice] is none
@@ -57,13 +60,14 @@ fn score(round: Round, choirs: ChoirCount) -> List<Chord> {
 }
 
 pub fn record(round: Round, choirs: ChoirCount, tick_seconds: F64) -> List<u8> {
-  var cues = score(round, choirs).map(chord => Cue.for_chord(chord, choirs, tick_seconds))
-  cues.push(Cue.rest(decay_seconds))
+  var cues: List<(Cue, F64)> = [(Cue.rest(), lead_in_seconds)]
+  for chord in score(round, choirs) { cues.push((Cue.for_chord(chord, choirs), tick_seconds)) }
+  cues.push((Cue.rest(), decay_seconds - lead_in_seconds))
 
   var synth = Synth(), samples = List<u8>()
-  for cue in cues {
-    var block = List.filled(channels * samples_in(cue.seconds), F32(0))
-    synth.schedule(cue)
+  for (cue, seconds) in cues {
+    var block = List.filled(channels * samples_in(seconds), F32(0))
+    synth.begin(cue)
     synth.fill(edit block)
     for sample in block {
       samples.put_le16(u16.wrap((F64(sample) * 32767.0).round().to_int_clamped()))

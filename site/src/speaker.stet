@@ -1,7 +1,8 @@
-// Connects the synthesizer to the browser's audio.
+// Connects the player to the browser's audio.
 import browser
 import sound
-import ./synth { Cue, Synth }
+import ./player { Order, Player }
+import ./playhead { Playhead }
 import ./vowels { sample_rate }
 
 pub type Status = not_ready | ready | unavailable
@@ -13,13 +14,14 @@ pub var status = Status.not_ready
 pub live is_waking = @status == :not_ready or wake.running
 
 var audio: AudioContext? = none
-var unsent_cue: Cue? = none
+var unanswered: List<Order> = []
+var answer: Playhead? = none
 
 // A browser allows sound only after a click or a key press, so call this from a handler.
 pub action wake() {
   overlap if running
 
-  hush.stop()
+  doze.stop()
   if @audio is none {
     @status = :not_ready
     @audio = AudioContext(sample_rate: sample_rate, latency_hint: :balanced) catch _ {
@@ -36,28 +38,34 @@ pub action wake() {
 action give_up() {
   overlap if running
 
-  @status = :unavailable
+  (@status, @unanswered, @answer) = (:unavailable, [], none)
   context = @audio.take() else return
   await context.close() catch _ { return }
 }
 
-pub fn sing(cue: Cue) { @unsent_cue = cue }
+// Returns where the sound has got to, if there is any. The order holds even if its caller is
+// stopped.
+pub fn tell(order: Order) -> Playhead? {
+  if @status != :ready { return none }
+  @unanswered.push(order)
+  await until @unanswered.is_empty()
+  @answer
+}
 
 // Lets the echo die away, and then gives the processor a rest.
-pub action hush() {
+pub action doze() {
   restart if running
 
-  sing(Cue.rest(0.0))
   await sleep(5s)
   context = @audio else return
   await context.suspend() catch _ { give_up() }
 }
 
-task send_cues {
+task send_orders {
   run while @audio is not none
 
   context = @audio else return
-  var (node, synth) = await sound.keep(context, () => Synth(), Synth.fill, channels: 2) else {
+  var (node, player) = await sound.keep(context, () => Player(), Player.fill, channels: 2) else {
     give_up()
     return
   }
@@ -65,8 +73,9 @@ task send_cues {
   node.connect(context.destination)
   @status = :ready
   loop {
-    await until @unsent_cue is not none
-    cue = @unsent_cue.take() else continue
-    await synth.run((edit it) => it.schedule(cue))
+    await until not @unanswered.is_empty()
+    order = @unanswered[0]
+    @answer = await player.run((edit it) => it.obey(order))
+    _ = @unanswered.remove(0)
   }
 }

@@ -6,52 +6,36 @@ import ./performance { ChoirCount, Performance }
 import ./round { choir_count }
 import ./singer { Singer }
 import ./voices { Chord, Voice, choir_of, part_of, silence, voice_count }
-import ./volume { Limiter, Stereo, voice_power }
-import ./vowels { Waves, samples_in }
+import ./volume { Limiter, Stereo, ceiling, voice_power }
+import ./vowels { Waves }
 
-// What to sing for one tick, and how long that lasts.
-pub type Cue {
-  pub readonly chord: Chord,
-  pub readonly choirs: ChoirCount,
-  pub readonly seconds: F64,
-}
+// What to sing for one tick.
+pub type Cue { pub readonly chord: Chord, pub readonly choirs: ChoirCount }
   // Nobody sings who wasn't counted when the power was shared out.
   claim every voice in 5 * @choirs..40 { @chord[voice] is none }
 
-pub fn Cue.new(performance: Performance, seconds: F64) -> Cue {
+pub fn Cue.new(performance: Performance) -> Cue {
   claim result.chord == performance.chord() and result.choirs == performance.choirs_singing
-  claim identical(result.seconds, seconds)
 
-  Cue { chord: performance.chord(), choirs: performance.choirs_singing, seconds }
+  Cue { chord: performance.chord(), choirs: performance.choirs_singing }
 }
 
-pub fn Cue.for_chord(chord: Chord, choirs: ChoirCount, seconds: F64) -> Cue {
+pub fn Cue.for_chord(chord: Chord, choirs: ChoirCount) -> Cue {
   proved require every voice in 5 * choirs..40 { chord[voice] is none }
 
-  Cue { chord, choirs, seconds }
+  Cue { chord, choirs }
 }
 
-pub fn Cue.rest(seconds: F64) -> Cue { Cue { chord: silence, choirs: 1, seconds } }
+pub fn Cue.rest() -> Cue { Cue { chord: silence, choirs: 1 } }
 
 // Whoever makes a cue, its voices together never have more power than the whole choir.
 pub proof fn no_cue_is_too_loud(cue: Cue) {
   claim F64(cue.chord.count(tone => tone is not none)) * voice_power(cue.choirs) <= 0.029
 }
 
-// The page's timers are uneven, so the singers stay a little behind them and keep their own time.
-const usual_lag = samples_in(0.06)
-const longest_lag = samples_in(0.15)
-
 data Seat { singer: Singer, balance: Stereo }
 
-pub type Synth {
-  waves: Waves,
-  seats: List<Seat>,
-  hall: Hall,
-  limiter: Limiter,
-  next_cue: Cue? = none,
-  samples_left_in_cue: Int = 0,
-}
+pub type Synth { waves: Waves, seats: List<Seat>, hall: Hall, limiter: Limiter }
   claim @seats.size == 40
 
 // Each singer aims at its own tone's pitch, with its share of the power, or else at silence.
@@ -74,6 +58,8 @@ fn balance_of(voice: Voice) -> Stereo {
 }
 
 pub fn Synth.new() -> Synth {
+  claim result.is_singing(Cue.rest())
+
   var rng = random.new(40), seats = List<Seat>()
   for voice in 0..voice_count {
     seats.push(Seat { singer: Singer(edit rng), balance: balance_of(voice) })
@@ -82,36 +68,22 @@ pub fn Synth.new() -> Synth {
   Synth { waves: Waves(), seats, hall: Hall(), limiter: Limiter() }
 }
 
-// A cue begins just as the last one ends, unless it comes too late for that, or far too early.
-pub fn Synth.schedule(edit self, cue: Cue) {
-  claim identical(@next_cue, some(cue)) and identical(@seats, old @seats)
-
-  if not (0 < @samples_left_in_cue <= longest_lag) { @samples_left_in_cue = usual_lag }
-  @next_cue = cue
-}
-
+// All forty take up a cue on the same sample, and keep to it until the next.
 pub fn Synth.begin(edit self, cue: Cue) {
   claim @is_singing(cue)
 
-  @samples_left_in_cue = samples_in(cue.seconds)
   level = voice_power(cue.choirs).sqrt()
   for voice, edit seat in @seats {
     if cue.chord[voice] is some(tone) { seat.singer.sing(tone, level) } else { seat.singer.rest() }
   }
 }
 
-fn Synth.mix(edit self) -> Stereo {
-  // All forty take up a cue on the same sample, and keep to it until the next.
-  claim if old @samples_left_in_cue == 0 and old @next_cue is some(cue) {
-    @is_singing(cue)
-  } else {
-    every voice, seat in @seats {
-      identical(seat.singer.aim(), (old @seats)[voice].singer.aim())
-    }
+pub fn Synth.next_frame(edit self) -> Stereo {
+  claim every voice, seat in @seats {
+    identical(seat.singer.aim(), (old @seats)[voice].singer.aim())
   }
 
-  if @samples_left_in_cue == 0 and @next_cue.take() is some(cue) { @begin(cue) }
-  if @samples_left_in_cue > 0 { @samples_left_in_cue -= 1 }
+  claim result.left.abs() <= ceiling and result.right.abs() <= ceiling
 
   var left = 0.0, right = 0.0
   for edit seat in @seats {
@@ -120,11 +92,7 @@ fn Synth.mix(edit self) -> Stereo {
     right += sample * seat.balance.right
   }
 
-  @hall.resound(Stereo { left, right })
-}
-
-pub fn Synth.next_frame(edit self) -> Stereo {
-  mixed = @mix()
+  mixed = @hall.resound(Stereo { left, right })
   @limiter.limit(mixed)
 }
 

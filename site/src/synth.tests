@@ -1,11 +1,10 @@
-import ./conductor { longest_catch_up }
 import ./helpers { tune_of }
 import ./performance { Performance }
-import ./playhead { fastest }
 import ./round { Round }
 import ./songbook { Song }
 import ./sound_helpers { both_ears, has_pitch, loudness }
 import ./voices { Tone, silence }
+import ./vowels { samples_in }
 
 fn listen(edit synth: Synth, seconds: F64) -> List<F64> {
   var block = List.filled(2 * samples_in(seconds), F32(0))
@@ -16,14 +15,14 @@ fn listen(edit synth: Synth, seconds: F64) -> List<F64> {
 fn solo(voice: Voice, pitch: Int = 60) -> Cue {
   var chord = silence
   chord[voice] = Tone { pitch, syllable: :al, starts_note: true }
-  Cue { chord, choirs: 8, seconds: 0.5 }
+  Cue { chord, choirs: 8 }
 }
 
 test "each of the forty voices is heard at the pitch that it's given" {
   fresh = Synth()
   for voice in 0..40 {
     var synth = copy fresh
-    synth.schedule(solo(voice, pitch: 45 + voice))
+    synth.begin(solo(voice, pitch: 45 + voice))
     expect has_pitch(both_ears(listen(edit synth, 0.5)), 45 + voice)
   }
 }
@@ -34,8 +33,8 @@ test "each of the forty voices is heard with a fortieth of the power" {
   fresh = Synth()
   for voice in 0..40 {
     var synth = copy fresh
-    synth.schedule(solo(voice, pitch: 81))
     expect loudness(listen(edit synth, 0.06)) == 0.0
+    synth.begin(solo(voice, pitch: 81))
     expect loudness(listen(edit synth, 0.039)).is_near(0.007, 0.0003)
   }
 }
@@ -46,7 +45,7 @@ test "from five voices to forty, the choir can be heard and doesn't need the lim
   round = Round(each(Song.evensong.tune(), Song.tallis.tune(), tune_of("5".repeat(32))))
   var performance = Performance(round), synth = Synth(), full_ticks = 0
   while full_ticks < 32 {
-    synth.schedule(Cue(performance, 0.3))
+    synth.begin(Cue(performance))
 
     heard = listen(edit synth, 0.3)
     expect 0.04 < loudness(heard) < 0.3
@@ -56,41 +55,19 @@ test "from five voices to forty, the choir can be heard and doesn't need the lim
   }
 }
 
-test "a cue that comes a little early or late is still sung on time" {
-  arrival = each(0.45, 0.5, 0.55)
-  var synth = Synth()
-  synth.schedule(Cue { chord: silence, choirs: 1, seconds: 0.5 })
-  before = listen(edit synth, arrival)
-  synth.schedule(solo(0))
-  heard = before + listen(edit synth, 0.2)
-  expect heard.find_where(sample => sample != 0.0) == 2 * samples_in(0.56)
-}
-
-// Only one cue can wait. They come closest together when the conductor is catching up.
-test "however unevenly cues come, each is begun before the next replaces it" {
-  var rng = random.new(1), synth = Synth()
-  tick_ms = 30_000 / fastest
-  for _ in 0..200 {
-    synth.schedule(Cue.rest(F64(tick_ms) / 1000.0))
-    gap_ms = tick_ms - longest_catch_up.ms() + rng.below(4) * 50
-    _ = listen(edit synth, F64(gap_ms) / 1000.0)
-    expect synth.next_cue is none
-  }
-}
-
 test "the third choir is heard on the left, and the seventh on the right" {
   (voice, side) = each((14, 0), (34, 1))
   var synth = Synth()
-  synth.schedule(solo(voice))
+  synth.begin(solo(voice))
   frames = listen(edit synth, 0.1).chunks(2).map(frame => (frame[side], frame[1 - side]))
   expect loudness(frames.map(frame => frame.0)) > 3.0 * loudness(frames.map(frame => frame.1))
 }
 
 test "the hall rings on after the singers stop, and then is quiet" {
   var synth = Synth()
-  synth.schedule(solo(0))
+  synth.begin(solo(0))
   singing = loudness(listen(edit synth, 1.0))
-  synth.schedule(Cue { chord: silence, choirs: 8, seconds: 0.0 })
+  synth.begin(Cue { chord: silence, choirs: 8 })
   _ = listen(edit synth, 0.6)
   expect loudness(listen(edit synth, 0.4)) > singing / 20.0
   _ = listen(edit synth, 3.0)
