@@ -153,6 +153,7 @@ async function listen(openTab) {
     const start = await run(beam);
     await sleep(1200);
     assert.equal(await run(beam), start, `Notes go by unheard ${when}, while the device wakes.`);
+    assert(await run(`!document.querySelector("[data-syllable]")`), `Mouths open ${when}, while the device wakes.`);
     await run("wakeDevice()");
     await expectSoon(`the choir is heard ${when}`, `peak() > 0.1`);
   };

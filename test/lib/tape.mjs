@@ -1,6 +1,7 @@
 // Tapes a performance on the audio thread. Every time here is the sound's own, in seconds from its
 // first sample, so a busy machine can make a tape take longer but can't put a gap in it.
 import assert from "node:assert/strict";
+import { appendFile } from "node:fs/promises";
 import { sampleRate } from "./pitch.mjs";
 
 // This runs on the audio thread.
@@ -132,4 +133,23 @@ export async function drag(tab, path) {
   await mouse("mousePressed", path[0]);
   for (const point of path.slice(1)) await mouse("mouseMoved", point);
   return () => mouse("mouseReleased", path.at(-1));
+}
+
+class TooBusy extends Error {}
+
+// A test calls this to say whether the machine was quick enough for it to do what it meant to.
+export function assumeInTime(condition) {
+  if (!condition) throw new TooBusy();
+}
+
+// Tries a test again if the machine was too busy for it, but never if it failed.
+export async function whenQuiet(test, openTab) {
+  for (let tries = 0; tries < 3; tries += 1) {
+    try {
+      return await test(openTab);
+    } catch (error) {
+      if (!(error instanceof TooBusy)) throw error;
+    }
+  }
+  await appendFile(process.env.SKIP_FILE ?? "/dev/stderr", `The machine is too busy for ${test.name}.\n`);
 }
