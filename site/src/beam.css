@@ -1,10 +1,7 @@
-/* Two animations take turns, since an animation starts again only when its name changes. */
-.beam { pointer-events: none; will-change: transform; animation: sweep-off-beat linear forwards }
-.beam.on-beat { animation-name: sweep-on-beat }
+.beam { pointer-events: none; will-change: transform; animation: sweep linear forwards }
 .beam.still { animation-play-state: paused; opacity: 0.5 }
 
-@keyframes sweep-on-beat { to { transform: rotate(11.25deg) } }
-@keyframes sweep-off-beat { to { transform: rotate(11.25deg) } }
+@keyframes sweep { to { transform: rotate(11.25deg) } }
 
 .beam::before {
   content: "";

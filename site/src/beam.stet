@@ -1,16 +1,30 @@
 // The shaft of light that sweeps around the dome. Whatever it touches is being sung.
+import browser
 import ./geometry { degrees_of, radius_of, sky_radius }
 import ./lines { lift_of }
-import ./performance { Performance }
+import ./playhead { Playhead }
 
 // The page sets the angle once a tick, and the style sheet carries it on to the next.
-pub view Beam(performance: Performance, is_moving: Bool, tick_seconds: F64) {
+pub view Beam(playhead: Playhead, moving_since: MonotonicTime?) {
+  // The page may hear of a tick late, so the sweep begins as far in as the sound has got.
+  task catch_up {
+    restart on playhead, moving_since
+
+    await next_draw()
+    beam = document.element("div#beam")
+    var sung = playhead.time_into_tick()
+    if moving_since is some(since) { sung += Clock.monotonic() - since }
+    for sweep in beam.get_animations() { sweep.current_time = sung.ms() }
+  }
+
+  performance = playhead.performance
+
   <div
+    id="beam"
     class="beam layer"
-    class.on-beat={performance.is_on_beat()}
-    class.still={not is_moving}
+    class.still={moving_since is none}
     style.rotate="{degrees_of(F64(performance.now))}deg"
-    style.animation-duration="{tick_seconds}s"
+    style.animation-duration="{playhead.tick_length().float_seconds()}s"
   >
     <svg class="layer" viewBox="-500 -500 1000 1000" aria-hidden="true">
       <line y2={-sky_radius}/>

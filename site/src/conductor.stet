@@ -15,9 +15,13 @@ pub var choirs_wanted: ChoirCount = choir_count
 live plan = Plan { round: studio.round, choirs: @choirs_wanted, tempo: @tempo }
 
 // There's a performance from the first note on, and it's kept through a pause.
-var playhead: Playhead? = none
+pub var playhead: Playhead? = none
 pub live performance = @playhead?.performance
 pub live is_singing = keep_time.running
+pub live is_sounding = @is_singing and not speaker.is_waking
+
+// When the round was at the playhead. It's none during a pause, and while the speaker wakes.
+pub var moving_since: MonotonicTime? = none
 
 pub fn set_tempo(chosen: Tempo) { @tempo = chosen }
 pub fn set_choirs(count: ChoirCount) { @choirs_wanted = count }
@@ -38,6 +42,7 @@ pub fn sing_unless_paused() {
 
 pub fn pause() {
   keep_time.stop()
+  @moving_since = none
   fall_silent()
   speaker.doze()
 }
@@ -87,7 +92,7 @@ action keep_time() {
   loop {
     asked = Clock.monotonic()
     current = await speaker.tell(:sing(copy guess)) else guess
-    @playhead = current
+    (@playhead, @moving_since) = (current, asked)
 
     due = asked + max(current.time_to_next_tick(), shortest_wait)
     await race(() => await sleep(due - Clock.monotonic()), () => await until @plan != current.plan)

@@ -151,3 +151,16 @@ test "a pause doesn't lose the note in the second half of its beat" {
   tab.click("Sing")
   expect becomes_true(2s, () => tab.count(css(".choir-0 [data-syllable]")) == 5)
 }
+
+test "the mouths close and open with the stair's rests" {
+  set_time_limit(120s)
+  tab = open_tab("/?line=345678----------345678----------&mood=open&tempo=60")
+  tab.type("Choirs", "1")
+  tab.click("Sing")
+  var now = 0s
+  for (time, mouths) in [(2850ms, 5), (3150ms, 0), (7850ms, 0), (8150ms, 5)] {
+    wait(time - now)
+    now = time
+    expect open_mouths(tab) == mouths
+  }
+}

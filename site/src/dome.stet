@@ -14,7 +14,7 @@ import ./studio
 import ./vault { Vault }
 
 pub view Dome() {
-  live chord = if conductor.is_singing {
+  live chord = if conductor.is_sounding {
     conductor.performance?.chord() else silence
   } else {
     silence
@@ -27,12 +27,8 @@ pub view Dome() {
     <svg class="layer moving" viewBox="-500 -500 1000 1000" aria-hidden="true">
       for choir in 0..choir_count { <Gallery choir={choir} chord={@chord}/> }
     </svg>
-    if conductor.performance is some(performance) {
-      <Beam
-        performance={performance}
-        is_moving={conductor.is_singing}
-        tick_seconds={conductor.tick_seconds}
-      />
+    if conductor.playhead is some(playhead) {
+      <Beam playhead={playhead} moving_since={conductor.moving_since}/>
     }
     <button class="oculus" disabled={studio.tune.melody.is_silent()} on.click={conductor.toggle()}>
       if conductor.is_singing {

@@ -80,4 +80,5 @@ fn Playhead.time_for(self, progress: Int) -> Duration {
 }
 
 pub fn Playhead.tick_length(self) -> Duration { @time_for(whole_tick) }
+pub fn Playhead.time_into_tick(self) -> Duration { @time_for(@progress) }
 pub fn Playhead.time_to_next_tick(self) -> Duration { @time_for(whole_tick - @progress) }
