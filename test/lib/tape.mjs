@@ -53,10 +53,9 @@ function installRecorder(recorderSource) {
     });
 
   window.now = () => (start === undefined ? -1 : context.currentTime - start);
+  window.breathe = () => new Promise((resolve) => setTimeout(resolve, 5));
   window.reach = async (time) => {
-    for (const deadline = Date.now() + 60_000; now() < time && Date.now() < deadline; ) {
-      await new Promise((resolve) => setTimeout(resolve, 5));
-    }
+    for (const deadline = Date.now() + 60_000; now() < time && Date.now() < deadline; ) await breathe();
   };
   window.stall = (seconds) => {
     for (const end = performance.now() + 1000 * seconds; performance.now() < end; );
