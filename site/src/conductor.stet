@@ -51,7 +51,8 @@ pub fn pause() {
 action fall_silent() {
   skip if running
 
-  if await speaker.tell(:stop) is some(heard) { @playhead = heard }
+  speaker.tell(:stop)
+  if await speaker.reply() is some(heard) { @playhead = heard }
 }
 
 pub fn toggle() {
@@ -86,18 +87,27 @@ action keep_time() {
   // The player is always given the latest line, number of choirs and tempo.
   claim before speaker.tell(order) { order is :sing(given) and given.plan == @plan }
 
+  // It's first told to sing from the start of the beat where the round stopped.
+  claim before speaker.tell(order) {
+    speaker.tell called
+      or ((order, @playhead) is (:sing(given), some(paused)) and given.resumes(paused, @plan))
+  }
+
   await until not speaker.is_waking and not fall_silent.running
   var guess = @playhead else return
   guess.resume(@plan)
   loop {
+    invariant speaker.tell called or (@playhead is some(paused) and guess.resumes(paused, @plan))
+
     asked = Clock.monotonic()
-    current = await speaker.tell(:sing(copy guess)) else guess
+    guess.plan = @plan
+    speaker.tell(:sing(copy guess))
+    current = await speaker.reply() else guess
     (@playhead, @moving_since) = (current, asked)
 
     due = asked + max(current.time_to_next_tick(), shortest_wait)
     await race(() => await sleep(due - Clock.monotonic()), () => await until @plan != current.plan)
     guess = guess_after(current, Clock.monotonic() - asked)
-    guess.plan = @plan
   }
 }
 

@@ -54,7 +54,20 @@ fn Player.stop(edit self) -> Playhead? {
   heard
 }
 
+spec fn kept_time(before: Playhead?, after: Playhead?, samples: Int) -> Bool {
+  match (before, after) {
+    (some(from), some(to)) => to.plan == from.plan
+      and if from.tempo == from.plan.tempo {
+        to.tempo == from.tempo
+          and to.position() == (from.position() + samples * from.tempo) % (16 * 1_920_000)
+      }
+    (none, none) => true
+    else => false
+  }
+}
+
 fn Player.next_frame(edit self) -> Stereo {
+  claim @has_begun == (@playhead is not none) and Playhead.step.calls.size == Int(@has_begun)
   claim result.left.abs() <= ceiling and result.right.abs() <= ceiling
 
   sound = @synth.next_frame()
@@ -73,7 +86,13 @@ pub fn Player.fill(edit self, edit block: [F32]) {
   // Whatever is sung, and by however many, no sample overloads.
   claim every sample in block { sample.abs() < 1.0 }
 
+  // Only an order starts or stops the round. At a steady tempo, it moves on by just as long as the
+  // block lasts, so no tick is late, lost or sung twice.
+  claim kept_time(old @playhead, @playhead, block.size / 2)
+
   for frame in 0..block.size / 2 {
+    invariant kept_time(old @playhead, @playhead, frame)
+
     sound = @next_frame()
     block[2 * frame] = F32(sound.left)
     block[2 * frame + 1] = F32(sound.right)

@@ -48,6 +48,14 @@ pub fn Playhead.step(edit self) -> Bool {
       and @performance.choirs_singing == old @performance.choirs_singing
   }
 
+  // The next choir joins on the very sample where its copy of the line begins.
+  spec before = old @performance.choirs_singing
+  claim min(before, @plan.choirs) <= @performance.choirs_singing <= before + 1
+  claim (@performance.choirs_singing > before)
+    == (result
+      and before < @plan.choirs
+      and @performance.now == 2 * @plan.round.entrances[before].delay)
+
   if @progress + @tempo < whole_tick {
     @progress += @tempo
     return false

@@ -43,11 +43,12 @@ action give_up() {
   await context.close() catch _ { return }
 }
 
-// Returns where the sound has got to, if there is any. The order holds even if its caller is
-// stopped.
-pub fn tell(order: Order) -> Playhead? {
-  if @status != :ready { return none }
-  @unanswered.push(order)
+pub fn tell(order: Order) {
+  if @status == :ready { @unanswered.push(order) }
+}
+
+// Waits to hear where the sound had got to at the latest order. It's none if there was no sound.
+pub fn reply() -> Playhead? {
   await until @unanswered.is_empty()
   @answer
 }
