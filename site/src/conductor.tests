@@ -1,5 +1,7 @@
 import test_tabs { BrowserTab, becomes_true, css, open_tab, wait }
+import ./helpers { tune_of }
 import ./page_helpers { draw, has_style, shows_line }
+import ./round { Round }
 
 with test_tabs
 
@@ -162,5 +164,13 @@ test "the mouths close and open with the stair's rests" {
     wait(time - now)
     now = time
     expect open_mouths(tab) == mouths
+  }
+}
+
+test "a silent round makes up a short delay, and skips nothing after a long one" {
+  first = Playhead(Plan { round: Round(tune_of("345678")), choirs: 1, tempo: 60 })
+  for (elapsed, left) in [(580ms, 420ms), (3s, 500ms), (24h, 500ms)] {
+    guess = guess_after(copy first, elapsed)
+    expect guess.performance.now == 1 and guess.time_to_next_tick() == left
   }
 }
