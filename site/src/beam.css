@@ -12,5 +12,5 @@
 }
 
 line { stroke: #fff3d0; stroke-width: 2; opacity: 0.8 }
-.spark { fill: white; stroke: var(--tone); stroke-width: 5; transition: translate 0.15s }
+.spark { fill: white; stroke: var(--tone); stroke-width: 5; transition: translate 0.08s }
 .glow { fill: var(--tone); stroke: none; opacity: 0.3 }

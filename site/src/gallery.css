@@ -10,7 +10,7 @@ g:nth-child(3) > .singer .head { fill: #a9744f }
 .mouth { fill: #2a1720; transform-box: fill-box; transform-origin: center; scale: 1 0.2 }
 
 .niche, .halo, .figure { transition: fill 0.6s, opacity 0.6s }
-.mouth { transition: scale 0.15s }
+.mouth { transition: scale 0.08s }
 .next .figure { opacity: 0.5 }
 .waiting .figure { opacity: 0.22 }
 .absent .figure { opacity: 0.08 }
