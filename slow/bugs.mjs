@@ -1,31 +1,31 @@
 // The bugs that plant_bugs.mjs plants. Each replaces one piece of a file in site/src, and is caught
-// by `stet prove`, by a file of tests, or by test/listen.mjs.
+// by `stet prove`, by a file of tests, or by a script in test/.
 export const bugs = [
   // Between the proved notes and the ear.
   { title: "the last choir sings a semitone sharp",
     file: "synth.stet", caughtBy: ["prove", "synth.tests"],
     from: "seat.singer.sing(tone, level)",
     to: "seat.singer.sing(voices.Tone { ..tone, pitch: min(tone.pitch + voice / 35, 84) }, level)" },
-  { title: "the speaker gets a cue only on whole beats",
-    file: "conductor.stet", caughtBy: ["prove", "listen"],
-    from: "speaker.sing(Cue(current, @tick_seconds))",
-    to: "if current.is_on_beat() { speaker.sing(Cue(current, @tick_seconds)) }" },
+  { title: "the singers get a cue only on whole beats",
+    file: "player.stet", caughtBy: ["prove", "listen.mjs"],
+    from: "if playhead.step() {",
+    to: "if playhead.step() and playhead.performance.now % 2 == 0 {" },
   { title: "a recording shares the power among one choir",
     file: "recording.stet", caughtBy: ["prove", "recording.tests"],
-    from: "Cue.for_chord(chord, choirs,",
-    to: "Cue.for_chord(chord, 1," },
+    from: "Cue.for_chord(chord, choirs)",
+    to: "Cue.for_chord(chord, 1)" },
   { title: "one choir is saved, however many are wanted",
     file: "controls.stet", caughtBy: ["recording.tests"],
     from: "record(round, choirs, seconds)",
     to: "record(round, min(choirs, 1), seconds)" },
-  { title: "the conductor cues the first note again and again",
-    file: "conductor.stet", caughtBy: ["prove"],
-    from: "Cue(current,",
-    to: "Cue(Performance(current.round)," },
-  { title: "the conductor's cues ignore the tempo",
-    file: "conductor.stet", caughtBy: ["prove"],
-    from: "Cue(current, @tick_seconds)",
-    to: "Cue(current, 0.4)" },
+  { title: "the player cues the first note again and again",
+    file: "player.stet", caughtBy: ["prove"],
+    from: "@synth.begin(Cue(playhead.performance))",
+    to: "@synth.begin(Cue(Playhead(playhead.plan).performance))" },
+  { title: "the playhead ignores a new tempo",
+    file: "playhead.stet", caughtBy: ["prove", "playhead.tests"],
+    from: "  @tempo = @plan.tempo\n",
+    to: "" },
 
   // In the helpers that the rules rest on.
   { title: "the top of the scale is a semitone flat",
@@ -77,12 +77,12 @@ export const bugs = [
     to: "\"{100 - harshness}%\"" },
   { title: "a live cue shares the power among one choir",
     file: "synth.stet", caughtBy: ["prove"],
-    from: "choirs: performance.choirs_singing,",
-    to: "choirs: 1," },
+    from: "choirs: performance.choirs_singing }",
+    to: "choirs: 1 }" },
   { title: "a redrawn line is never sung",
-    file: "conductor.stet", caughtBy: ["conductor.tests"],
-    from: "playing.advance(studio.round,",
-    to: "playing.advance(copy playing.round," },
+    file: "conductor.stet", caughtBy: ["prove", "interrupt.mjs"],
+    from: "    guess.plan = @plan\n",
+    to: "" },
   { title: "a choir that's sent away is shown as waiting",
     file: "conductor.stet", caughtBy: ["conductor.tests"],
     from: "choir >= @choirs_wanted",
@@ -109,26 +109,42 @@ export const bugs = [
     to: "" },
 
   // In the timing, the singing and the file.
-  { title: "the speaker drops every fourth note",
-    file: "speaker.stet", caughtBy: ["listen"],
-    from: "{ @unsent_cue = cue }",
-    to: "{ if cue.chord[0]?.syllable != :le { @unsent_cue = cue } }" },
+  { title: "the page's clock moves the sound",
+    file: "player.stet", caughtBy: ["prove", "stalls.mjs"],
+    from: "playhead.plan = given.plan",
+    to: "playhead = copy given" },
+  { title: "the speaker drops an order to stop",
+    file: "speaker.stet", caughtBy: ["interrupt.mjs"],
+    from: "if @status == :ready {",
+    to: "if @status == :ready and order is not :stop {" },
+  { title: "a pause goes by the picture, and not by the sound",
+    file: "conductor.stet", caughtBy: ["interrupt.mjs"],
+    from: "if await speaker.reply() is some(heard) { @playhead = heard }",
+    to: "_ = await speaker.reply()" },
+  { title: "the picture doesn't follow the sound",
+    file: "conductor.stet", caughtBy: ["watch.mjs"],
+    from: "current = await speaker.reply() else guess",
+    to: "current = (await speaker.reply()).map(_ => copy guess) else guess" },
+  { title: "the beam sweeps from the start of a tick that it hears of late",
+    file: "beam.stet", caughtBy: ["watch.mjs"],
+    from: "playhead.time_into_tick()",
+    to: "playhead.time_into_tick() / 100" },
   { title: "a pause skips to the next beat",
     file: "performance.stet", caughtBy: ["prove"],
     from: "@now -= @now % ticks_per_beat",
     to: "@now = place_of(@now + @now % ticks_per_beat)" },
   { title: "a pause ends with a beat of the old line",
-    file: "conductor.stet", caughtBy: ["conductor.tests"],
-    from: "paused.resume(studio.round,",
-    to: "paused.resume(copy paused.round," },
-  { title: "a cue lasts twice as long",
-    file: "synth.stet", caughtBy: ["synth.tests"],
-    from: "samples_in(cue.seconds)",
-    to: "samples_in(2.0 * cue.seconds)" },
-  { title: "a cue may wait until the next replaces it",
-    file: "synth.stet", caughtBy: ["synth.tests"],
-    from: "samples_in(0.15)",
-    to: "samples_in(0.9)" },
+    file: "playhead.stet", caughtBy: ["prove", "conductor.tests"],
+    from: "@performance.resume(plan.round,",
+    to: "@performance.resume(copy @performance.round," },
+  { title: "a tick lasts twice as long",
+    file: "playhead.stet", caughtBy: ["prove", "playhead.tests"],
+    from: "60 * sample_rate",
+    to: "120 * sample_rate" },
+  { title: "each tick is rounded up to a whole sample",
+    file: "playhead.stet", caughtBy: ["prove", "playhead.tests"],
+    from: "@progress += @tempo - whole_tick",
+    to: "@progress = 0" },
   { title: "a singer slides too slowly to reach a short note",
     file: "singer.stet", caughtBy: ["singer.tests"],
     from: "glide_seconds = 0.025",
@@ -172,11 +188,11 @@ export const bugs = [
     from: "pointer-events: none; ",
     to: "" },
   { title: "a choir's line shows before its turn",
-    file: "lines.css", caughtBy: ["listen"],
+    file: "lines.css", caughtBy: ["listen.mjs"],
     from: ".line.waiting, .line.absent",
     to: ".line.absent" },
   { title: "a choir's line is hidden when it joins",
-    file: "lines.css", caughtBy: ["listen"],
+    file: "lines.css", caughtBy: ["listen.mjs"],
     from: ".line.waiting,",
     to: ".line.waiting, .line.joined," },
 ];

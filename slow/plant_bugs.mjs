@@ -17,7 +17,7 @@ const project = mkdtempSync(join(tmpdir(), "planted-"));
 
 function commandFor(check) {
   if (check === "check" || check === "prove") return `stet ${check}`;
-  if (check === "listen") return "stet build && SITE=site/tmp/site test/listen.mjs";
+  if (check.endsWith(".mjs")) return `stet build && SITE=site/tmp/site test/${check}`;
   return `stet test site/src/${check}`;
 }
 
