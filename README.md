@@ -23,6 +23,23 @@ synthesizer can't be loaded, and tries again at the next Sing.
 - **Copy link** shares the line, the mood and the tempo. **Save audio** makes a WAV file of a whole
   performance.
 
+## Keeping time
+
+The browser's audio thread counts out the round by itself, and the picture follows it.
+
+- **A stall of the page doesn't reach the sound.** Through one of up to 300 ms, at any tempo, each
+  half beat is heard within 20 ms of when it's due, once and in order. The choir sings on through a
+  longer one too. If the sound itself stops, as when a laptop sleeps, it goes on from where it had
+  got to, and doesn't rush.
+- **The beam, the mouths and the caption** are within 100 ms of the sound, apart from the audio
+  device's own delay, and catch up after a stall. The button and the caption answer Sing at once,
+  even while the device is waking. With no sound to follow, the picture goes by the page's clock.
+- **A new line, mood or number of choirs** is heard from the next whole beat. On a busy page, if that
+  beat is under 400 ms away, it may be the one after. A new tempo holds by then too, and usually from
+  the next half beat.
+- **After Pause, Clear or starting again,** no later note is heard, though the echo dies away. A
+  button that's pressed during a stall acts when the stall ends.
+
 ## What the brief left open
 
 - The line is 16 beats long and nine steps high, and its shortest note is half a beat.
@@ -44,9 +61,9 @@ proves that file right, so it's the one to read.
 
 | Rule | Proved | Only tested |
 |-|-|-|
-| Every voice sings the same steps and lengths, shifted as a whole | Each voice that has joined is given the line's own notes and rests, half beat for half beat, at one delay, one shift and one octave, until the line or the mood is changed (voices.stet, performance.stet). The speaker is handed just those notes, as a *cue*, and no half beat goes by without one (conductor.stet, app.stet). Resuming skips nothing, and repeats at most the beat that was cut short (performance.stet). When the synthesizer begins a cue, each singer aims at its own pitch or at silence, until the next (synth.stet) | Turning a stroke into steps. That the page passes on the latest line. That each cue reaches the audio thread, and is begun before the next replaces it. That a singer's sound has the pitch that it aims at, even in the shortest note |
+| Every voice sings the same steps and lengths, shifted as a whole | Each voice that has joined is given the line's own notes and rests, half beat for half beat, at one delay, one shift and one octave, until the line or the mood is changed (voices.stet, performance.stet). One half beat of those notes is a *cue*. At every sample, each singer aims at its own pitch in the current cue, or at silence, and all are silent once the player is told to stop (player.stet, synth.stet, app.stet). Resuming skips nothing, and repeats at most the beat that was cut short (playhead.stet). Each order to sing has the latest line, and the first resumes from where the page has the round (conductor.stet) | Turning a stroke into steps. That each change or pause reaches the audio thread promptly. That the page waits for the sound to begin, and learns where it stopped. That a singer's sound has the pitch that it aims at, even in the shortest note |
 | Each new choir takes the available entrance with the fewest clashes | No available entrance has fewer clashes than the one chosen, whether they're counted between choirs (round.stet) or among the pitches that their voices are given (harmony.stet). No two choirs share a delay, and none clashes with itself. The ranking has every available entrance, in order (entrances.stet) | How ties go, which is compared with a plain search |
-| All entrances fall on whole beats | Choirs join, leave and take up a new line only on a whole beat, and the next one joins just when its copy begins (performance.stet). All forty voices take up a cue on the same sample (synth.stet) | That the page resumes on a whole beat. That the beats are evenly spaced in time, as long as the page never stalls for over 60 ms. On a slow device, a redraw can, and the note that's being sung is then held too long |
+| All entrances fall on whole beats | Choirs join, leave and take up a new line only on a whole beat, and the next one joins just when its copy begins (performance.stet, playhead.stet). All forty voices take up a cue on the same sample (synth.stet). The sound begins on a whole beat, and no later order to sing can move it. Counted in samples, each half beat lasts as long as its tempo says, and none is skipped or repeated (playhead.stet, player.stet) | That the browser goes on playing those samples while the page is stalled |
 | Adding voices never overloads the volume | Every sample that the synthesizer puts out is under full scale, because it ends in a limiter, which checks each one at run time. In any cue, live or saved, the voices' shares of power add up to no more than a fixed amount, and each singer aims at its share (synth.stet) | That a singer's sound has that power. That the choir is loud enough, and that on three sample lines it never needs the limiter. On some other lines, that does catch a few peaks |
 
 - **The WAV file.** It's proved that its score gives each voice its own part or silence, and nothing
@@ -54,23 +71,29 @@ proves that file right, so it's the one to read.
   as are the file's sound and format.
 - **Panics.** Arranging a round and finding a voice's note are proved never to panic, and every such
   note is in the singers' range. That nothing else panics is only tested.
-- **The page.** What it shows is only tested, as are undo and links. The conductor's proof assumes
-  Stet's experimental model of a page's vars.
+- **The page.** What it shows, and when, is only tested, as are undo and links. The conductor's proof
+  assumes Stet's experimental model of a page's vars.
 
 test/listen.mjs plays the built site in Chromium, and measures its pitch, timing and level. It
 follows the notes of only the first choir. No test says that it sounds beautiful.
 
+test/stalls.mjs, interrupt.mjs and watch.mjs stall and interrupt it there, and check the sound and
+the picture. They go by the sound's own clock, so a busy machine doesn't fail them. For the same
+reason, they wouldn't notice a device that's too slow for the synthesizer itself. If the machine is
+too busy to press a button on time or to watch, the last two try again, and then report a skip.
+
     stet prove --thorough
     stet test --thorough --scripts
-    slow/plant_bugs.mjs    # plants each bug of slow/bugs.mjs, and sees it caught (ten minutes)
+    slow/plant_bugs.mjs    # plants each bug of slow/bugs.mjs, and sees it caught (fifteen minutes)
+    stet build && SITE=site/tmp/site slow/draw_for_a_minute.mjs
 
 ## The code
 
 | In site/src | Files |
 |-|-|
-| The music | melody, scale, entrances, round, voices, performance, songbook |
+| The music | melody, scale, entrances, round, voices, performance, playhead, songbook |
 | Only for proofs | theory, harmony |
-| The sound | vowels, singer, hall, volume, synth, recording |
+| The sound | vowels, singer, hall, volume, synth, player, recording |
 | From the hand to notes | geometry, stroke |
 | The page's state | studio, conductor, speaker, spotlight, link |
 | The views | app, dome, vault, lines, gallery, beam, caption, controls, keyboard, choirs, ranking, words |
