@@ -20,8 +20,31 @@ synthesizer can't be loaded, and tries again at the next Sing.
 - **Pause,** and Sing goes on from the start of the beat that was cut short.
 - **Pick a choir** in the table to see every entrance that it tried, and point at one, with the
   mouse or the arrow keys, to see where it would have clashed.
-- **Copy link** shares the line, the mood and the tempo. **Save audio** makes a WAV file of a whole
-  performance.
+- **Sweeten** mends a line that clashes, and **Keep** protects the notes that you love from it.
+- **Copy link** shares the line, the mood, the tempo, the number of choirs and what's kept. **Save
+  audio** makes a WAV file of a whole performance.
+
+## Sweetening and keeping
+
+The *total*, beside Sweeten, adds up the Clashes column for as many choirs as the slider asks for.
+
+- **Sweeten** works on the notes as they are when it's pressed, and finishes a stroke that's under
+  way. A move puts one whole note at most a step from where it was then. Notes that touch may become
+  level, but never change places, and no climb or descent is flattened altogether. It makes the move
+  that lowers the total most, until none does. A tie goes to the earlier note, then the lower height.
+- **Its answer** comes within three seconds, as one change, and neither starts nor stops the singing.
+  It's dropped if a stroke begins first, or if the line, the mood, the number of choirs or what's
+  kept changes, even if that's changed back.
+- **The page says how the total fell,** and shows where the moved notes were, until the line, the
+  mood or the number of choirs changes. So that stays through a second press that finds nothing
+  better. "Nothing better" goes at those changes too, and also when a note is kept or freed.
+- **Keep** a note by tapping at its angle, or with K at the keyboard's cursor. If any of it was kept,
+  that frees it all. Sweeten never moves a note that has a kept half beat. Keeping can be undone, and
+  doesn't affect the sound.
+- **Drawing or erasing** frees just the half beats that it changes. Clear, borrowing a tune and
+  Surprise me free them all, and a new mood frees none.
+- **A link** whose number of choirs is missing or damaged opens with eight. If what's kept is missing
+  or damaged, or includes a rest, nothing is kept.
 
 ## Keeping time
 
@@ -50,8 +73,8 @@ The browser's audio thread counts out the round by itself, and the picture follo
   octave. A tie goes to the shorter delay, then the smaller shift, and then the lower one.
 - Live, each singer gets quieter as more choirs join. In a saved file, each sings at its final level
   throughout, so the opening is softer.
-- A reload keeps the line, the mood and the tempo, but not the number of choirs or what could be
-  undone. Once the tab is closed, only its address has them.
+- A reload keeps all that a link does, but not what could be undone. Once the tab is closed, only
+  its address has the line.
 
 ## The rules that it keeps
 
