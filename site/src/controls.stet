@@ -14,6 +14,7 @@ import ./melody { Melody }
 import ./scale { Scale }
 import ./songbook { Song, improvise }
 import ./studio
+import ./sweetener { Sweetener }
 
 pub view Controls() {
   <section class="controls" aria-label="Controls">
@@ -51,6 +52,7 @@ view Tools() {
     <button disabled={not studio.can_undo} on.click={studio.undo_change()}>"Undo"</button>
     <button disabled={not studio.can_redo} on.click={studio.redo_change()}>"Redo"</button>
     <button disabled={studio.tune.melody.is_silent()} on.click={clear()}>"Clear"</button>
+    <Sweetener/>
   </fieldset>
 }
 

@@ -1,5 +1,6 @@
 // A tune, arranged for all the choirs.
 import ./entrances { Delay, Entrance, Trial, Tune }
+import ./performance { ChoirCount }
 import ./theory { is_available, lap_clashes }
 
 pub const choir_count = 8
@@ -85,4 +86,11 @@ pub fn Round.clashes(self, choir: Choir) -> Int {
   claim result == lap_clashes(@tune, @entrances[choir], @entrances[..choir])
 
   @tune.count_clashes(@entrances[choir], @entrances[..choir])
+}
+
+// The clashes of the first so many choirs, added up.
+pub fn Round.total(self, choirs: ChoirCount) -> Int {
+  var total = 0
+  for choir in 0..choirs { total += @clashes(choir) }
+  total
 }

@@ -21,6 +21,8 @@ test "every choir enters where a plain search would put it" (tune: Tune) {
   shifts: List<Int> = if tune.scale == :open { [0, -1, 1, -2, 2] } else { [0, -1, 1, -2, 2, -3, 3] }
   var free = List.filled_by(15, i => i + 1)
   var singing: List<List<Int?>> = [written_out(tune, 0, 0)]
+  var total = 0
+  expect round.total(1) == 0
   for choir in 1..8 {
     var fewest = Int.max_value(), best = (0, 0)
     for delay in free {
@@ -33,6 +35,8 @@ test "every choir enters where a plain search would put it" (tune: Tune) {
 
     expect (round.entrances[choir].delay, round.entrances[choir].shift) == best
     expect round.clashes(choir) == fewest
+    total += fewest
+    expect round.total(choir + 1) == total
     free.retain(delay => delay != best.0)
     singing.push(written_out(tune, best.0, best.1))
   }
