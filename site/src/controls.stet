@@ -27,7 +27,7 @@ pub view Controls() {
   </section>
 }
 
-// The eraser would be no use on a blank ceiling.
+// The other tools would be no use on a blank ceiling.
 fn clear() {
   studio.set_melody(Melody {})
   studio.choose_tool(:pen)
@@ -47,6 +47,9 @@ view Tools() {
       </button>
       <button aria-pressed={studio.tool == :eraser} on.click={studio.choose_tool(:eraser)}>
         <Icon name={icons.eraser}/>"Erase"
+      </button>
+      <button aria-pressed={studio.tool == :keep} on.click={studio.choose_tool(:keep)}>
+        <Icon name={icons.heart}/>"Keep"
       </button>
     </div>
     <button disabled={not studio.can_undo} on.click={studio.undo_change()}>"Undo"</button>

@@ -15,6 +15,7 @@
 .moving { pointer-events: none; will-change: transform }
 
 #ceiling { cursor: crosshair; touch-action: none; outline-offset: -3px }
+#ceiling.keeping { cursor: pointer }
 #ceiling:not(:focus-visible) { outline: none }
 #ceiling:focus-visible :global(.cursor) { visibility: visible }
 .copies { transition: opacity 0.3s }

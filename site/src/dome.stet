@@ -7,7 +7,7 @@ import ./beam { Beam }
 import ./gallery { Gallery }
 import ./geometry { Point, dome_radius, sky_radius }
 import ./keyboard { Cursor, CursorReading }
-import ./lines { Line, MarkedLine }
+import ./lines { KeptMarks, Line, MarkedLine }
 import ./spotlight
 import ./round { choir_count, lead }
 import ./studio
@@ -55,7 +55,7 @@ view Ceiling() {
     point = point_of(event)
     if event.button != 0 or studio.stroke is not none or point.radius() > sky_radius { return }
     @pointer_id = event.id
-    studio.begin_stroke(point)
+    studio.use_tool(point)
   }
 
   fn release() {
@@ -70,6 +70,7 @@ view Ceiling() {
   <svg
     id="ceiling"
     class="layer"
+    class.keeping={studio.tool == :keep}
     viewBox="-500 -500 1000 1000"
     role="application"
     aria-label="The ceiling"
@@ -88,7 +89,8 @@ view Ceiling() {
         }
       }
     </g>
-    <Line melody={studio.stroke?.melody else studio.tune.melody} choir={0} entrance={lead}/>
+    <Line melody={studio.preview.tune.melody} choir={0} entrance={lead}/>
+    <KeptMarks sketch={studio.preview}/>
     if studio.stroke is some(stroke) {
       <polyline class="ink" points={stroke.ink.map(point => "{point.x},{point.y}").join(" ")}/>
     } else if spotlight.marked is some(entrance) {

@@ -93,9 +93,11 @@ test "a stroke outlasts whatever else is done meanwhile, or is one Undo away" {
     :key("backspace"),
     :key("shift+left"),
     :key("space"),
+    :key("k"),
     :key("ctrl+shift+z"),
     :tap("Solemn"),
     :tap("Erase"),
+    :tap("Keep"),
     :tap("Lament"),
     :tap("Clear"),
   )

@@ -6,7 +6,7 @@ import ./melody { Place, Step, place_of, ticks_per_beat, top_step }
 import ./scale { home_step }
 import ./studio
 
-type Action = move(Int) | extend(Int) | raise(Int) | erase | sing | undo | redo
+type Action = move(Int) | extend(Int) | raise(Int) | erase | keep | sing | undo | redo
 
 const page_commands: List<Command<Action>> = [
   Command { id: :undo, label: "Undo", keys: "mod+z" },
@@ -22,6 +22,7 @@ const ceiling_commands: List<Command<Action>> = [
   Command { id: :extend(1), label: "Draw forward", keys: "shift+right" },
   Command { id: :extend(-1), label: "Draw back", keys: "shift+left" },
   Command { id: :erase, label: "Erase the note", keys: "backspace" },
+  Command { id: :keep, label: "Keep or free the note", keys: "k" },
   Command { id: :sing, label: "Sing or pause", keys: "space" },
 ]
 
@@ -35,7 +36,7 @@ pub fn press_on_page(event: KeyEvent) {
 
 pub fn press_on_ceiling(event: KeyEvent) {
   action = @listener.press(event, ceiling_commands) else return
-  if not (action == :sing and event.repeat) { perform(action) }
+  if not (action is :sing | :keep and event.repeat) { perform(action) }
 }
 
 fn perform(action: Action) {
@@ -44,6 +45,7 @@ fn perform(action: Action) {
     :extend(ticks) => write(place_of(@place + ticks), @step)
     :raise(steps) => write(@place, @step.map(it => (it + steps).clamp(0, top_step)) else home_step)
     :erase => write(@place, none)
+    :keep => studio.toggle_keep(@place)
     :sing => conductor.toggle()
     :undo => studio.undo_change()
     :redo => studio.redo_change()
@@ -65,9 +67,10 @@ pub view Cursor() {
 pub view CursorReading() {
   live half = if @place % ticks_per_beat == 0 { "" } else { " and a half" }
   live note = if @step is some(step) { "height {step + 1} of {top_step + 1}" } else { "a rest" }
+  live kept = if studio.sketch.kept[@place] { ", kept" } else { "" }
 
   <p id="cursor-reading" class="sr-only" aria-live="polite">
-    "Beat {@place / ticks_per_beat + 1}{@half}: {@note}"
+    "Beat {@place / ticks_per_beat + 1}{@half}: {@note}{@kept}"
   </p>
 }
 

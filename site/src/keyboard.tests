@@ -1,5 +1,5 @@
 import test_tabs { css, open_tab }
-import ./page_helpers { shows_line }
+import ./page_helpers { kept_marks, shows_line }
 
 with test_tabs
 
@@ -53,4 +53,20 @@ test "holding an arrow goes on drawing" {
   tab.key_down("up")
   tab.key_repeat("up")
   expect shows_line(tab, "5")
+}
+
+test "K keeps or frees the note at the cursor, once however long it's held" {
+  tab = open_tab("/")
+  tab.focus(css("#ceiling"))
+  tab.key_down("k")
+  tab.key_repeat("k")
+  tab.key_up("k")
+  expect kept_marks(tab) == [1, 2, 3]
+  expect tab.texts(css("#cursor-reading")) == ["Beat 1: height 4 of 9, kept"]
+
+  tab.press("up")
+  expect kept_marks(tab) == [2, 3]
+  expect tab.texts(css("#cursor-reading")) == ["Beat 1: height 5 of 9"]
+  for key in ["down", "k"] { tab.press(key) }
+  expect kept_marks(tab) == []
 }

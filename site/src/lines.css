@@ -16,6 +16,8 @@ path { fill: none; stroke: var(--tone); stroke-linecap: round }
 
 @keyframes flare { from { stroke: white; stroke-width: 11 } }
 
+.kept { fill: white; stroke: var(--night); stroke-width: 5; stroke-linejoin: round; paint-order: stroke }
+
 .marked > path { stroke-width: 7 }
 .clash circle { fill: #e23a4b; stroke: var(--night); stroke-width: 2 }
 .clash text { fill: white; font-size: 15px; font-weight: 700; text-anchor: middle }

@@ -4,6 +4,7 @@ import ./entrances { Entrance }
 import ./geometry { degrees_of, line_path, notes_path, point_at, radius_of }
 import ./melody { Melody, ticks_per_beat, ticks_per_lap }
 import ./round { Choir, Round }
+import ./sketch { Sketch }
 import ./words { numeral }
 
 // Each choir is drawn a fraction of a step off the ring, so that two on the same note both show.
@@ -27,6 +28,20 @@ pub view Line(melody: Melody, choir: Choir, entrance: Entrance) {
       <text y="4">{numeral(choir)}</text>
     </g>
   </g>
+}
+
+// A heart on each half beat that's kept.
+pub view KeptMarks(sketch: Sketch) {
+  for place in 0..ticks_per_lap if sketch.kept[place] {
+    step = sketch.tune.melody.steps[place] else continue
+    point = point_at(F64(place) + 0.5, radius_of(F64(step)))
+    <path
+      class="kept"
+      data-half-beat={place + 1}
+      transform="translate({point.x.round()} {point.y.round()})"
+      d="M0 13-11 1A7.5 7.5 0 0 1 0-8 7.5 7.5 0 0 1 11 1Z"
+    />
+  }
 }
 
 // The copy that a choir would sing from this entrance, with a count wherever it clashes with

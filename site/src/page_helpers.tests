@@ -20,6 +20,14 @@ pub fn shows_line(tab: BrowserTab, spelling: Str) -> Bool {
   tab.attribute(css(".line.choir-0 .notes"), "d") == notes_path(tune_of(spelling).melody, 0.0)
 }
 
+// The half beats that are marked as kept, counted from 1.
+pub fn kept_marks(tab: BrowserTab) -> List<Int> {
+  List.filled_by(tab.count(css(".kept")), index => {
+    mark = css(".kept:nth-child({index + 1} of .kept)")
+    tab.attribute(mark, "data-half-beat")?.to_int() else panic("a mark with no half beat")
+  })
+}
+
 pub fn has_style(tab: BrowserTab, selector: Str, style: Str) -> Bool {
   (tab.attribute(css(selector), "style") else "").contains(style)
 }

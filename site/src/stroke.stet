@@ -2,7 +2,10 @@
 import ./geometry { Point, least_radius, oculus_radius }
 import ./melody { Melody, Place, Step, place_of, ticks_per_lap, top_step }
 
-pub type Tool = pen | eraser
+pub type Tool = pen | eraser | keep
+
+// Keep acts at a tap, and makes no stroke.
+pub type Brush = Tool where it != :keep
 
 // The hand has to get this many steps from its note to leave it, so a wobble doesn't make a trill.
 const stickiness = 0.7
@@ -16,11 +19,11 @@ data Touch { place: Place, step: Step }
 pub type Stroke {
   pub readonly melody: Melody,
   pub readonly ink: List<Point> = [],
-  tool: Tool,
+  tool: Brush,
   last: Touch? = none,
 }
 
-pub fn Stroke.new(melody: Melody, tool: Tool, start: Point) -> Stroke {
+pub fn Stroke.new(melody: Melody, tool: Brush, start: Point) -> Stroke {
   var stroke = Stroke { melody, tool }
   stroke.move_to(start)
   stroke

@@ -5,10 +5,12 @@ import ./geometry { Point }
 import ./melody { Melody, Place, Step }
 import ./round { Round }
 import ./scale { Scale }
+import ./sketch { Sketch }
 import ./songbook { Song }
 import ./stroke { Stroke, Tool }
 
-pub var tune = Song.evensong.tune()
+pub var sketch = Sketch(Song.evensong.tune())
+pub live tune = @sketch.tune
 pub live round = Round(@tune)
 
 pub var tool = Tool.pen
@@ -16,27 +18,43 @@ pub var tool = Tool.pen
 // A stroke doesn't change the tune until it's finished, so the choirs never sing half a line.
 pub var stroke: Stroke? = none
 
-var history = History<Tune>.new()
+// The sketch as it will be if the stroke ends here.
+pub live preview = {
+  var drawn = @sketch
+  if @stroke is some(stroke) { drawn.redraw(stroke.melody) }
+  drawn
+}
+
+var history = History<Sketch>.new()
 pub live can_undo = @history.can_undo()
 pub live can_redo = @history.can_redo()
 
 pub fn choose_tool(chosen: Tool) { @tool = chosen }
 
 // The tune that the page opens with isn't a change to undo.
-pub fn start_with(first: Tune) { @tune = first }
+pub fn start_with(first: Tune) { @sketch = Sketch(first) }
 
 // A stroke that's under way is finished first, so that the change can't lose it.
-fn change(make_change: fn(edit Tune)) {
+fn change(make_change: fn(edit Sketch)) {
   finish_stroke()
-  @history.change(edit @tune, make_change)
+  @history.change(edit @sketch, make_change)
 }
 
-pub fn set_tune(next: Tune) { change((edit it) => it = copy next) }
-pub fn set_melody(melody: Melody) { change((edit it) => it.melody = copy melody) }
-pub fn set_scale(scale: Scale) { change((edit it) => it.scale = scale) }
-pub fn set_step(place: Place, step: Step?) { change((edit it) => it.melody.steps[place] = step) }
+// Nothing of another tune is kept, even where it has the same notes.
+pub fn set_tune(next: Tune) { change((edit it) => it = Sketch(next)) }
 
-pub fn begin_stroke(point: Point) { @stroke = Stroke(@tune.melody, @tool, point) }
+pub fn set_melody(melody: Melody) { change((edit it) => it.redraw(melody)) }
+pub fn set_scale(scale: Scale) { change((edit it) => it.set_scale(scale)) }
+pub fn set_step(place: Place, step: Step?) { change((edit it) => it.set_step(place, step)) }
+pub fn toggle_keep(place: Place) { change((edit it) => it.toggle_keep(place)) }
+
+pub fn use_tool(point: Point) {
+  if @tool == :keep {
+    toggle_keep(point.place())
+  } else {
+    @stroke = Stroke(@tune.melody, @tool, point)
+  }
+}
 
 pub fn continue_stroke(point: Point) {
   if edit @stroke is some(stroke) { stroke.move_to(point) }
@@ -44,17 +62,17 @@ pub fn continue_stroke(point: Point) {
 
 pub fn finish_stroke() {
   finished = @stroke.take() else return
-  @history.change(edit @tune, (edit it) => it.melody = copy finished.melody)
+  @history.change(edit @sketch, (edit it) => it.redraw(finished.melody))
 }
 
 pub fn cancel_stroke() { @stroke = none }
 
 pub fn undo_change() {
   cancel_stroke()
-  @history.undo(edit @tune)
+  @history.undo(edit @sketch)
 }
 
 pub fn redo_change() {
   finish_stroke()
-  @history.redo(edit @tune)
+  @history.redo(edit @sketch)
 }
