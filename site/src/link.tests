@@ -1,13 +1,16 @@
 import test_tabs { BrowserTab, css, open_tab, wait }
-import ./page_helpers { shows_line }
+import ./page_helpers { kept_marks, shows_line }
 import ./songbook { Song }
 
 with test_tabs
 
-test "a friend who opens the link gets the same line, mood and tempo" {
+test "a friend who opens the link gets the same line, mood, tempo, choirs and kept notes" {
   tab = open_tab("/?line=0123----------------------------")
   tab.click("Ancient")
   tab.type("Tempo", "52")
+  tab.type("Choirs", "4")
+  tab.press_in(css("#ceiling"), "right")
+  tab.press("k")
   tab.click("Copy link")
   link = tab.copied() else ""
   expect link.starts_with("http") and tab.is_visible("The link to your round is copied.")
@@ -15,6 +18,7 @@ test "a friend who opens the link gets the same line, mood and tempo" {
   friend = open_tab("/?{link.cut('?').1 else ""}", browser: "friend")
   expect shows_line(friend, "0123")
   expect friend.attribute("Ancient", "aria-pressed") == "true" and friend.value("Tempo") == "52"
+  expect friend.value("Choirs") == "4" and kept_marks(friend) == [2]
   expect friend.is_disabled("Undo")
 }
 
@@ -48,26 +52,54 @@ test "an unknown mood or an impossible tempo doesn't spoil the line" {
   expect tab.attribute("Bright", "aria-pressed") == "true" and tab.value("Tempo") == "75"
 }
 
-type Edit = raise_note | erase_note | undo | mood(Scale) | tempo(Tempo)
+test "a link opens with eight choirs, or with nothing kept, if that part is missing or damaged" {
+  set_time_limit(120s)
+  kept = "0110".pad_end(32, fill: '0')
+  (rest, choirs, marks): (Text, Text, List<Int>) = each(
+    ("", "8", []),
+    ("&choirs=1", "1", []),
+    ("&choirs=0&kept={kept}", "8", [2, 3]),
+    ("&choirs=9&kept={kept[..31]}", "8", []),
+    ("&choirs=few&kept={kept.replace("1", "k")}", "8", []),
+    ("&choirs=5&kept={"1".repeat(32)}", "5", []),
+  )
+  tab = open_tab("/?line=0123----------------------------&mood=open&tempo=60{rest}")
+  expect tab.value("Choirs") == choirs and kept_marks(tab) == marks
+  expect shows_line(tab, "0123") and tab.value("Tempo") == "60"
+}
 
-fn settings(tab: BrowserTab) -> (Text?, List<Text>, Text) {
+test "a draft that was saved before links had choirs and kept notes still opens" {
+  tab = open_tab("/")
+  tab.store(:tab, "draft", "/ 0123---------------------------- open 60")
+  tab.reload()
+  expect shows_line(tab, "0123") and tab.value("Tempo") == "60"
+  expect tab.value("Choirs") == "8" and kept_marks(tab) == []
+}
+
+type Edit = raise_note | erase_note | keep_note | undo | mood(Scale) | tempo(Tempo) | choirs(Int)
+
+fn settings(tab: BrowserTab) -> (Text?, List<Text>, Text, Text, List<Int>) {
   line = tab.attribute(css(".line.choir-0 .notes"), "d")
-  (line, tab.texts(css(".controls [aria-pressed=true]")), tab.value("Tempo"))
+  pressed = tab.texts(css(".controls [aria-pressed=true]"))
+  (line, pressed, tab.value("Tempo"), tab.value("Choirs"), kept_marks(tab))
 }
 
 // The address is written at 0 ms and at 400 ms, so the change comes in either of its rests.
 test "however soon a reload comes, the page and its address keep every kind of change" {
   set_time_limit(120s)
-  change: Edit = each(:raise_note, :erase_note, :undo, :mood(:open), :tempo(110))
+  change: Edit =
+    each(:raise_note, :erase_note, :keep_note, :undo, :mood(:open), :tempo(110), :choirs(3))
   tab = open_tab("/")
   for _ in 0..2 { tab.press_in(css("#ceiling"), "up") }
   wait(each(0ms, 500ms))
   match change {
     :raise_note => tab.press("up")
     :erase_note => tab.press("backspace")
+    :keep_note => tab.press("k")
     :undo => tab.press("ctrl+z")
     :mood(scale) => tab.click(scale.label)
     :tempo(tempo) => tab.type("Tempo", "{tempo}")
+    :choirs(count) => tab.type("Choirs", "{count}")
   }
 
   before = settings(tab)

@@ -34,3 +34,20 @@ pub fn Sketch.toggle_keep(edit self, place: Place) {
   is_kept = @keeps_any_of(note)
   @kept[note.start..note.start + note.ticks].fill(not is_kept)
 }
+
+// Writes a 1 for each half beat that's kept, and a 0 for each that's free.
+pub fn Sketch.kept_spelling(self) -> Text { @kept.map(is_kept => "{Int(is_kept)}").join("") }
+
+// A rest can't be kept, so a spelling that keeps one is damaged, or is meant for another line.
+pub fn Sketch.parse(tune: Tune, kept_spelling: Str) -> Sketch? {
+  if kept_spelling.size != ticks_per_lap { return none }
+
+  var sketch = Sketch(tune)
+  for place, symbol in kept_spelling.bytes {
+    if symbol == '0' { continue }
+    if symbol != '1' or tune.melody.steps[place] is none { return none }
+    sketch.kept[place] = true
+  }
+
+  sketch
+}

@@ -32,3 +32,17 @@ test "a redraw frees just what it changes, and a new mood frees nothing" {
   sketch.set_scale(:open)
   expect kept_places(sketch) == [0, 3, 4] and sketch.tune == tune_of("45-444", scale: :open)
 }
+
+test "what's kept reads back from its spelling" (tune: Tune, taps: List<Place>, melody: Melody) {
+  var sketch = Sketch(tune)
+  for place in taps { sketch.toggle_keep(place) }
+  expect Sketch.parse(tune, sketch.kept_spelling()) == sketch
+  sketch.redraw(melody)
+  expect Sketch.parse(sketch.tune, sketch.kept_spelling()) == sketch
+}
+
+test "a misspelling of what's kept is refused, and so is a kept rest" {
+  tune = tune_of("3".repeat(31))
+  expect Sketch.parse(tune, "1".repeat(31) + "0") is not none
+  expect Sketch.parse(tune, "1".repeat(30) + each("", "0", "000", "20", "-0", "é", "01")) is none
+}

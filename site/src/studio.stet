@@ -32,7 +32,7 @@ pub live can_redo = @history.can_redo()
 pub fn choose_tool(chosen: Tool) { @tool = chosen }
 
 // The tune that the page opens with isn't a change to undo.
-pub fn start_with(first: Tune) { @sketch = Sketch(first) }
+pub fn start_with(first: Sketch) { @sketch = first }
 
 // A stroke that's under way is finished first, so that the change can't lose it.
 fn change(make_change: fn(edit Sketch)) {

@@ -30,6 +30,13 @@ test "a tap at any height keeps the note at that angle, and doesn't start the si
   expect kept_marks(tab) == []
 }
 
+test "a reload and a link have the same half beats kept" {
+  tab = open_with_a_kept_note()
+  tab.reload()
+  expect kept_marks(tab) == [7, 8]
+  expect kept_marks(open_tab(tab.address(), browser: "friend")) == [7, 8]
+}
+
 test "drawing and erasing free just the half beats that they change" {
   tab = open_with_a_kept_note()
   tab.click("Draw")
