@@ -20,6 +20,7 @@
 #ceiling:focus-visible :global(.cursor) { visibility: visible }
 .copies { transition: opacity 0.3s }
 .copies.behind { opacity: 0.35 }
+.vacated { fill: none; stroke: #fff3d0; stroke-width: 10; stroke-dasharray: 3.5 3; opacity: 0.55 }
 .ink { fill: none; stroke: white; stroke-width: 2.5; stroke-linecap: round; stroke-linejoin: round; opacity: 0.7 }
 
 .oculus {

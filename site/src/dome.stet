@@ -5,12 +5,13 @@ import ./caption { Caption }
 import ./voices { silence }
 import ./beam { Beam }
 import ./gallery { Gallery }
-import ./geometry { Point, dome_radius, sky_radius }
+import ./geometry { Point, dome_radius, notes_path, sky_radius }
 import ./keyboard { Cursor, CursorReading }
 import ./lines { KeptMarks, Line, MarkedLine }
 import ./spotlight
 import ./round { choir_count, lead }
 import ./studio
+import ./sweetener
 import ./vault { Vault }
 
 pub view Dome() {
@@ -89,6 +90,7 @@ view Ceiling() {
         }
       }
     </g>
+    if sweetener.fall is some(fall) { <path class="vacated" d={notes_path(fall.vacated, 0.0)}/> }
     <Line melody={studio.preview.tune.melody} choir={0} entrance={lead}/>
     <KeptMarks sketch={studio.preview}/>
     if studio.stroke is some(stroke) {

@@ -47,6 +47,16 @@ pub fn Melody.notes(self) -> List<Note> {
   notes
 }
 
+// This line, with a rest wherever the other is the same.
+pub fn Melody.without(self, other: Melody) -> Melody {
+  var left = self
+  for place in 0..ticks_per_lap {
+    if @steps[place] == other.steps[place] { left.steps[place] = none }
+  }
+
+  left
+}
+
 // Writes a digit for each step and a dash for each rest, as in "0022--44…".
 pub fn Melody.spelling(self) -> Text {
   @steps.map(step => if step is some(height) { "{height}" } else { "-" }).join("")
