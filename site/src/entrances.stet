@@ -1,5 +1,5 @@
 // Tries every way that a new choir could come in, and ranks them by how much they clash.
-import ./melody { Melody, beats_per_lap, place_of, ticks_per_beat, ticks_per_lap }
+import ./melody { Melody, beats_per_lap, place_of, ticks_per_beat, ticks_per_lap, top_step }
 import ./scale { Scale, is_clash }
 import ./theory { lap_clashes }
 
@@ -65,6 +65,37 @@ pub fn Tune.count_clashes(self, entrance: Entrance, singing: [Entrance]) -> Int 
   total
 }
 
+// A shifted copy can go this many steps, from `widest_shift` below the lowest ring.
+const reach = top_step + 1 + 2 * widest_shift
+
+// For each tick and each step within reach, how many choirs a note there would clash with.
+type Chart = [[Int; reach]; ticks_per_lap]
+
+// Sweeten arranges over a thousand rounds at a press, so this is worked out once for all entrances.
+fn Tune.chart(self, singing: [Entrance]) -> Chart {
+  pitches = List.filled_by(reach, row => @scale.pitch(row - widest_shift))
+  var chart: Chart = [[0; reach]; ticks_per_lap]
+  for other in singing {
+    for tick in 0..ticks_per_lap {
+      sung = pitches[(@step_at(other, tick) else continue) + widest_shift]
+      for row in 0..reach {
+        if is_clash(pitches[row], sung) { chart[tick][row] += 1 }
+      }
+    }
+  }
+
+  chart
+}
+
+fn Tune.look_up_clashes(self, entrance: Entrance, chart: Chart) -> Int {
+  var total = 0
+  for tick in 0..ticks_per_lap {
+    if @step_at(entrance, tick) is some(step) { total += chart[tick][step + widest_shift] }
+  }
+
+  total
+}
+
 // Lists the available entrances, with the fewest clashes first. A tie goes to the shorter delay,
 // then to the smaller shift, and then to the lower one.
 pub fn Tune.rank_entrances(self, singing: [Entrance]) -> List<Trial> {
@@ -85,6 +116,7 @@ pub fn Tune.rank_entrances(self, singing: [Entrance]) -> List<Trial> {
 
   var trials = List<Trial>()
   entrances = all_entrances()
+  chart = @chart(singing)
   for at, entrance in entrances {
     invariant every tried in entrances[..at] {
       if @is_available(tried, singing) {
@@ -93,7 +125,7 @@ pub fn Tune.rank_entrances(self, singing: [Entrance]) -> List<Trial> {
     }
 
     if @is_available(entrance, singing) {
-      trials.push(Trial { entrance, clashes: @count_clashes(entrance, singing) })
+      trials.push(Trial { entrance, clashes: @look_up_clashes(entrance, chart) })
     }
   }
 

@@ -40,3 +40,12 @@ test "a tie goes to the shorter delay, the smaller shift and then the lower one"
   expect ranking[..3].map(trial => (trial.entrance.delay, trial.entrance.shift))
     == [(1, 0), (1, -1), (1, 1)]
 }
+
+test "the chart gives the same count as comparing each pair of choirs" (
+  tune: Tune,
+  entrance: Entrance,
+  singing: List<Entrance>,
+) {
+  expect tune.look_up_clashes(entrance, tune.chart(singing))
+    == tune.count_clashes(entrance, singing)
+}
