@@ -66,7 +66,7 @@ export const openingTune = { line: "33313344666666--44445577553333--", mood: "br
 export const stair = { line: "345678----------".repeat(2), mood: "open", choirs: 1 };
 export const stairPitches = [44, 46, 48, 51, 53, 56];
 
-async function withTune(openTab, { line, mood, choirs, tempo }, use) {
+export async function withTune(openTab, { line, mood, choirs, tempo }, use) {
   const tab = await openTab();
   try {
     await tab.send("Emulation.setDeviceMetricsOverride", { width: 390, height: 800, deviceScaleFactor: 1, mobile: false });
@@ -84,9 +84,10 @@ async function withTune(openTab, { line, mood, choirs, tempo }, use) {
 
 const bytesAt = async (url) => (await fetch(url)).arrayBuffer();
 
-// Presses Sing, calls `act` with the tab, and returns the first `seconds` of the sound.
-export const perform = (openTab, tune, seconds, act = async () => {}) =>
+// Calls `prepare` with the tab, presses Sing, calls `act`, and returns the first `seconds` of the sound.
+export const perform = (openTab, tune, seconds, act = async () => {}, prepare = async () => {}) =>
   withTune(openTab, tune, async (tab) => {
+    await prepare(tab);
     await tab.run(`button("Sing").click()`);
     await act(tab);
 

@@ -1,0 +1,97 @@
+#!/usr/bin/env node
+// Presses Sweeten in Chromium, where it runs on a real worker, in real time.
+import assert from "node:assert/strict";
+import { network, withChromium } from "./lib/chromium.mjs";
+import { sampleRate } from "./lib/pitch.mjs";
+import { assumeInTime, expectSameSound, perform, whenQuiet, withTune } from "./lib/tape.mjs";
+
+const jagged = { line: "76830141227756564615681765326415", mood: "bright", choirs: 8, tempo: 60 };
+const sweeter = "76831150337757464615681755227426";
+
+// A search for the line that takes the most work found this one, which needs 1,536 arrangements.
+const hardest = { ...jagged, line: "52717361725271762162736261337351", mood: "ancient" };
+
+const outcome = `document.querySelector("#outcome").textContent`;
+
+// Returns how many milliseconds the answer took.
+const sweeten = (tab) =>
+  tab.run(`(async () => {
+    const pressed = performance.now();
+    button("Sweeten").click();
+    do await breathe();
+    while (${outcome}.includes("Sweetening") && performance.now() < pressed + 60_000);
+    return performance.now() - pressed;
+  })()`);
+
+// The limit is for a processor at full speed, so the best of a few tries counts.
+async function answerInTime(openTab, tune, line, fall) {
+  const times = [];
+  while (!(times.at(-1) < 3000)) {
+    assert(times.length < 5, `Sweetening ${tune.line} took ${times.map(Math.round).join(", ")} ms.`);
+    await withTune(openTab, tune, async (tab) => {
+      times.push(await sweeten(tab));
+      assert((await tab.run(outcome)).includes(fall));
+      await tab.expectSoon(`the line is ${line}`, `location.search.includes("${line}")`);
+    });
+  }
+}
+
+// Up to some whole beat, the sound is that of the old line. From there, it's what Redo would give.
+async function keepTime(openTab) {
+  const seconds = 6;
+  const heard = await perform(openTab, jagged, seconds, async (tab) => {
+    await tab.run("reach(0.5)");
+    await sweeten(tab);
+    assumeInTime((await tab.run("now()")) < 3.5);
+  });
+  const calm = await perform(openTab, jagged, seconds);
+  const parting = heard.findIndex((sample, i) => Math.abs(sample - calm[i]) > 0.002) / sampleRate;
+  assert(parting > 0, "The sweeter line isn't sung.");
+
+  const beat = Math.floor(parting);
+  const prepare = (tab) => sweeten(tab).then(() => tab.run(`button("Undo").click()`));
+  const redo = async (tab) => {
+    await tab.run(`reach(${beat - 0.8}).then(() => button("Redo").click())`);
+    assumeInTime((await tab.run("breathe().then(now)")) < beat - 0.4);
+  };
+  expectSameSound("With Sweeten", heard, await perform(openTab, jagged, seconds, redo, prepare));
+}
+
+async function dropTheAnswer(openTab) {
+  for (const moods of [["Solemn"], ["Solemn", "Bright"]]) {
+    await withTune(openTab, jagged, async (tab) => {
+      const shown = await tab.run(`(async () => {
+        button("Sweeten").click();
+        await breathe();
+        const shown = ${outcome};
+        for (const mood of ${JSON.stringify(moods)}) {
+          button(mood).click();
+          await breathe();
+        }
+        await new Promise((resolve) => setTimeout(resolve, 3000));
+        return [shown, ${outcome}];
+      })()`);
+      assert.deepEqual(shown, ["Sweetening…", ""], `After ${moods}, the page said ${JSON.stringify(shown)}.`);
+      await tab.expectSoon("the line stays", `location.search.includes("${jagged.line}")`);
+    });
+  }
+}
+
+async function loseTheConnection(openTab) {
+  await withTune(openTab, jagged, async (tab) => {
+    network.isOffline = true;
+    await sweeten(tab);
+    await tab.expectSoon("it reports the fault", `document.body.textContent.includes("Sweeten couldn't be loaded")`);
+    network.isOffline = false;
+    await sweeten(tab);
+    await tab.expectSoon("it gets over the fault", `location.search.includes("${sweeter}")`);
+  });
+}
+
+await withChromium(async (openTab) => {
+  await answerInTime(openTab, jagged, sweeter, "from 219 to 20.");
+  await answerInTime(openTab, hardest, "42626461815370752062646151337340", "from 237 to 5.");
+  await whenQuiet(keepTime, openTab);
+  await dropTheAnswer(openTab);
+  await loseTheConnection(openTab);
+});
