@@ -15,7 +15,10 @@ fn headline() -> Text {
 
 fn hint() -> Text {
   if studio.tool == :eraser { return "Drag over the gold line to leave a silence." }
-  if studio.tool == :keep { return "Tap a gold note to keep it from Sweeten, or again to free it." }
+  if studio.tool == :keep {
+    return "Tap a gold note to keep it from Sweeten, or again to free it."
+  }
+
   performance = conductor.performance
     else return "Drag around the dome: outward for higher notes, inward for lower."
   if not conductor.is_singing { return "Press Sing to go on." }

@@ -1,4 +1,15 @@
-.choirs { grid-area: choirs; display: grid; align-content: start; gap: 0.4rem; min-width: 0; --border: var(--seam) }
+/* The table and the map stand side by side wherever both fit. */
+.choirs {
+  grid-area: choirs;
+  display: grid;
+  grid-template-columns: repeat(auto-fit, minmax(min(19rem, 100%), 1fr));
+  align-content: start;
+  gap: 1.1rem 1.5rem;
+  min-width: 0;
+  --border: var(--seam);
+}
+
+.part { display: grid; align-content: start; gap: 0.4rem; min-width: 0 }
 .choirs :global(:is(td, th)) { height: auto; padding: 0.1rem 0.3rem; font-size: 0.8rem; white-space: nowrap }
 .choirs :global(:is(td, th):first-child) { width: 3.2rem }
 .choirs :global(tr) { position: relative; --row-background: var(--night) }

@@ -23,14 +23,16 @@ fn row_of(round: Round, choir: Choir) -> ChoirRow {
 
 pub view Choirs() {
   <section class="choirs" aria-label="The choirs">
-    <h2>"The entrances"</h2>
-    if studio.tune.melody.is_silent() {
-      <p class="muted">"Draw a line, and each choir will look for its way in."</p>
-    } else {
-      <p class="muted">"Each is measured from the first. Pick a choir to see how it chose."</p>
-      <ChoirTable/>
-      <Ranking/>
-    }
+    <div class="part">
+      <h2>"The entrances"</h2>
+      if studio.tune.melody.is_silent() {
+        <p class="muted">"Draw a line, and each choir will look for its way in."</p>
+      } else {
+        <p class="muted">"Each is measured from the first. Pick a choir to see how it chose."</p>
+        <ChoirTable/>
+      }
+    </div>
+    if not studio.tune.melody.is_silent() { <div class="part"><Ranking/></div> }
   </section>
 }
 

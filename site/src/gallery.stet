@@ -8,16 +8,18 @@ const degrees_per_niche = 8
 
 // A choir is drawn upright at the bottom of the dome, and then turned to its own place.
 pub view Gallery(choir: Choir, chord: Chord) {
-  <g
-    class="gallery choir-{choir} {conductor.presence_of(choir).name}"
-    transform="rotate({choir * 360 / choir_count})"
-  >
+  turn = choir * 360 / choir_count
+
+  <g class="gallery choir-{choir} {conductor.presence_of(choir).name}" transform="rotate({turn})">
     for seat in 0..voices_per_choir {
       <g transform="rotate({(voices_per_choir / 2 - seat) * degrees_per_niche}) translate(0 476)">
         <Singer syllable={chord[choir * voices_per_choir + seat]?.syllable}/>
       </g>
     }
-    <text y="493">{numeral(choir)}</text>
+    // On the upper rim a numeral would be upside down, so it's turned about its own middle.
+    <text y="493" transform={if 90 < turn < 270 { "rotate(180 0 488)" } else { none }}>
+      {numeral(choir)}
+    </text>
   </g>
 }
 

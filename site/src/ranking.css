@@ -1,6 +1,5 @@
-h2 { margin-top: 0.7rem }
 p { margin: 0; font-size: 0.8rem }
-svg { width: 100%; max-width: 26rem; cursor: default; user-select: none }
+svg { width: 100%; cursor: default; user-select: none }
 text { font-size: 11px; text-anchor: middle; dominant-baseline: central; fill: var(--parchment) }
 .axis { fill: var(--muted-foreground) }
 .taken { fill: var(--tone); font: italic 12px var(--font-heading) }
