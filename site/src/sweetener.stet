@@ -79,11 +79,7 @@ pub view Sweetener() {
       <strong>"{@total}"</strong> if @total == 1 { " clash in total" } else { " clashes in total" }
     </p>
     <div id="outcome" role="status">
-      if @fall is some(fall) {
-        <p>
-          "The total fell from {fall.from} to {fall.to}. Dashes show where the moved notes were."
-        </p>
-      }
+      if @fall is some(fall) { <p>"The total fell from {fall.from} to {fall.to}."</p> }
       if look_for_better.running { <p>"Sweetening…"</p> }
       if report_nothing_better.running { <p>"Sweeten found nothing better."</p> }
     </div>

@@ -15,7 +15,7 @@ fn press_and_wait(tab: BrowserTab) {
 }
 
 const sweeter_evensong = "33313333666666--44444477553333--"
-const evensong_fell = "The total fell from 30 to 12. Dashes show where the moved notes were."
+const evensong_fell = "The total fell from 30 to 12."
 const nothing_better = "Sweeten found nothing better."
 
 test "the total counts as many choirs as the slider asks for" {
@@ -51,9 +51,9 @@ test "a second press can go further in the Open mood" {
   set_time_limit(120s)
   tab = open_tab("/?line=65556777654555432123321112444444&mood=open")
   press_and_wait(tab)
-  expect outcome(tab)[0].starts_with("The total fell from 136 to 2.")
+  expect outcome(tab) == ["The total fell from 136 to 2."]
   press_and_wait(tab)
-  expect outcome(tab)[0].starts_with("The total fell from 2 to 0.") and tab.is_disabled("Sweeten")
+  expect outcome(tab) == ["The total fell from 2 to 0."] and tab.is_disabled("Sweeten")
   expect shows_line(tab, "74447777552555533033311111444444")
   expect tab.attribute(css(".vacated"), "d") == notes_path(tune_of("----------3").melody, 0.0)
 }
@@ -82,7 +82,7 @@ test "a kept note stays where it is, and stays kept" {
   tab = open_tab("/?line={Song.evensong.spelling}&kept={"00000011".pad_end(32, fill: '0')}")
   press_and_wait(tab)
   expect shows_line(tab, "33313344666666--44444477553333--") and kept_marks(tab) == [7, 8]
-  expect outcome(tab)[0].starts_with("The total fell from 30 to 27.")
+  expect outcome(tab) == ["The total fell from 30 to 27."]
 }
 
 type Meddling = line | mood | choirs | kept | tempo | stroke | mood_and_back | second_press
@@ -161,4 +161,12 @@ test "Sweeten neither stops the singing nor ends a pause" {
   tab.click(label)
   press_and_wait(tab)
   expect shows_line(tab, sweeter_evensong) and tab.is_visible(headline)
+}
+
+test "the answer doesn't move the controls below it" {
+  tab = open_tab("/")
+  tab.resize(1440, 900)
+  before = tab.bounding_box("Solemn").y
+  press_and_wait(tab)
+  expect outcome(tab) == [evensong_fell] and (tab.bounding_box("Solemn").y - before).abs() < 0.5
 }
