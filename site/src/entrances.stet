@@ -1,5 +1,5 @@
 // Tries every way that a new choir could come in, and ranks them by how much they clash.
-import ./melody { Melody, beats_per_lap, place_of, ticks_per_beat, ticks_per_lap, top_step }
+import ./melody { Melody, Place, beats_per_lap, place_of, ticks_per_beat, ticks_per_lap, top_step }
 import ./scale { Scale, is_clash }
 import ./theory { lap_clashes }
 
@@ -65,35 +65,95 @@ pub fn Tune.count_clashes(self, entrance: Entrance, singing: [Entrance]) -> Int 
   total
 }
 
-// A shifted copy can go this many steps, from `widest_shift` below the lowest ring.
+// A shifted copy can reach this many steps. Row 0 is `widest_shift` below the lowest ring.
 const reach = top_step + 1 + 2 * widest_shift
 
 // For each tick and each step within reach, how many choirs a note there would clash with.
-type Chart = [[Int; reach]; ticks_per_lap]
+type Chart = [[Size; reach]; ticks_per_lap]
+
+spec fn meets(tune: Tune, other: Entrance, tick: Int, row: Int) -> Bool {
+  theory.is_clash(
+    theory.pitch(tune.scale, row - widest_shift),
+    theory.copy_pitch(tune, other, tick),
+  )
+}
+
+spec fn clashes_at(tune: Tune, singing: [Entrance], tick: Int, row: Int) -> Int {
+  singing.count(other => meets(tune, other, tick, row))
+}
+
+spec fn is_chart_of(tune: Tune, singing: [Entrance], chart: Chart) -> Bool {
+  every tick in 0..ticks_per_lap {
+    every row in 0..reach { chart[tick][row] == clashes_at(tune, singing, tick, row) }
+  }
+}
 
 // Sweeten arranges over a thousand rounds at a press, so this is worked out once for all entrances.
 fn Tune.chart(self, singing: [Entrance]) -> Chart {
+  claim is_chart_of(self, singing, result)
+
   pitches = List.filled_by(reach, row => @scale.pitch(row - widest_shift))
   var chart: Chart = [[0; reach]; ticks_per_lap]
-  for other in singing {
-    for tick in 0..ticks_per_lap {
-      sung = pitches[(@step_at(other, tick) else continue) + widest_shift]
-      for row in 0..reach {
-        if is_clash(pitches[row], sung) { chart[tick][row] += 1 }
-      }
+  for tick in 0..ticks_per_lap {
+    invariant every done in 0..tick {
+      every row in 0..reach { chart[done][row] == clashes_at(self, singing, done, row) }
     }
+
+    chart[tick] = @chart_tick(singing, tick, pitches)
   }
 
   chart
 }
 
+fn Tune.chart_tick(self, singing: [Entrance], tick: Place, pitches: [Int]) -> [Size; reach] {
+  proved require pitches.size == reach
+  proved require every row in 0..reach { pitches[row] == theory.pitch(@scale, row - widest_shift) }
+
+  claim never panics
+  claim every row in 0..reach { result[row] == clashes_at(self, singing, tick, row) }
+
+  var counts: [Size; reach] = [0; reach]
+  for at, other in singing {
+    invariant every row in 0..reach { counts[row] == clashes_at(self, singing[..at], tick, row) }
+
+    step = @step_at(other, tick) else continue
+    for row in 0..reach {
+      invariant every it in 0..reach {
+        counts[it]
+          == clashes_at(self, singing[..at], tick, it)
+            + Int(it < row and meets(self, other, tick, it))
+      }
+
+      if is_clash(pitches[row], pitches[step + widest_shift]) { counts[row] += 1 }
+    }
+  }
+
+  counts
+}
+
+spec fn charted(tune: Tune, entrance: Entrance, chart: Chart, tick: Int) -> Int {
+  step = theory.copy_step(tune, entrance, tick) else return 0
+  chart[tick][step + widest_shift]
+}
+
 fn Tune.look_up_clashes(self, entrance: Entrance, chart: Chart) -> Int {
+  claim never panics
+  claim result == range_list(0, 32).sum(tick => charted(self, entrance, chart, tick))
+
   var total = 0
   for tick in 0..ticks_per_lap {
+    invariant 0 <= total <= tick * (1 << 56)
+
     if @step_at(entrance, tick) is some(step) { total += chart[tick][step + widest_shift] }
   }
 
   total
+}
+
+proof fn chart_agrees(tune: Tune, entrance: Entrance, singing: [Entrance], chart: Chart) {
+  require is_chart_of(tune, singing, chart)
+
+  claim tune.look_up_clashes(entrance, chart) == lap_clashes(tune, entrance, singing)
 }
 
 // Lists the available entrances, with the fewest clashes first. A tie goes to the shorter delay,
@@ -125,6 +185,7 @@ pub fn Tune.rank_entrances(self, singing: [Entrance]) -> List<Trial> {
     }
 
     if @is_available(entrance, singing) {
+      proof chart_agrees(self, entrance, singing, chart)
       trials.push(Trial { entrance, clashes: @look_up_clashes(entrance, chart) })
     }
   }

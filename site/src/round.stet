@@ -90,6 +90,9 @@ pub fn Round.clashes(self, choir: Choir) -> Int {
 
 // The clashes of the first so many choirs, added up.
 pub fn Round.total(self, choirs: ChoirCount) -> Int {
+  claim result == range_list(0, choirs)
+    .sum(choir => lap_clashes(@tune, @entrances[choir], @entrances[..choir]))
+
   var total = 0
   for choir in 0..choirs { total += @clashes(choir) }
   total
