@@ -29,12 +29,21 @@ pub fn Melody.starts_note(self, place: Place) -> Bool {
   @steps[place] is not none and (place == 0 or @steps[place - 1] != @steps[place])
 }
 
+pub spec fn Melody.holds(self, note: Note) -> Bool {
+  every place in note.start..note.start + note.ticks { @steps[place] == note.step }
+}
+
 pub fn Melody.notes(self) -> List<Note> {
   claim every note in result { 1 <= note.ticks <= ticks_per_lap - note.start }
+  claim every note in result { @holds(note) }
 
   var notes = List<Note>()
   for place in 0..ticks_per_lap {
     invariant every note in notes { 1 <= note.ticks <= place - note.start }
+    invariant every note in notes { @holds(note) }
+    invariant if place > 0 and @steps[place - 1] is not none {
+      notes.last() is some(last) and last.start + last.ticks == place
+    }
 
     step = @steps[place] else continue
     if @starts_note(place) {

@@ -4,6 +4,10 @@ import ./melody { Melody, Note, Place, Step, ticks_per_lap }
 import ./scale { Scale }
 
 pub type Sketch { pub readonly tune: Tune, pub readonly kept: [Bool; ticks_per_lap] }
+  // No rest is kept.
+  claim every place in 0..32 {
+    if @kept[place] { @tune.melody.steps[place] is not none }
+  }
 
 pub fn Sketch.new(tune: Tune) -> Sketch { Sketch { tune, kept: [false; ticks_per_lap] } }
 
@@ -11,6 +15,11 @@ pub fn Sketch.set_scale(edit self, scale: Scale) { @tune.scale = scale }
 
 // Frees just the half beats that it changes.
 pub fn Sketch.redraw(edit self, melody: Melody) {
+  claim @tune == Tune { melody, scale: old @tune.scale }
+  claim every place in 0..32 {
+    @kept[place] == ((old @kept)[place] and melody.steps[place] == (old @tune).melody.steps[place])
+  }
+
   for place in 0..ticks_per_lap {
     if melody.steps[place] != @tune.melody.steps[place] { @kept[place] = false }
   }
@@ -30,6 +39,8 @@ pub fn Sketch.keeps_any_of(self, note: Note) -> Bool {
 
 // Keeps the whole note at this place, or frees it if any of it was kept.
 pub fn Sketch.toggle_keep(edit self, place: Place) {
+  claim @tune == old @tune
+
   note = @tune.melody.notes().first_where(it => it.start <= place < it.start + it.ticks) else return
   is_kept = @keeps_any_of(note)
   @kept[note.start..note.start + note.ticks].fill(not is_kept)

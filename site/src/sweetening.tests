@@ -86,7 +86,7 @@ fn slopes_of(spans: [Span]) -> List<Slope> {
   slopes
 }
 
-fn still_slopes(slope: Slope, heights: [Int]) -> Bool {
+fn is_unspoiled(slope: Slope, heights: [Int]) -> Bool {
   along = heights[slope.first..slope.last + 1].map(height => height * slope.sign)
   along == along.sorted() and along.first() != along.last()
 }
@@ -112,7 +112,7 @@ fn plainly_sweetened(sketch: Sketch, choirs: ChoirCount) -> Melody {
         var moved = heights
         moved[note] = height
         is_free = not sketch.kept[span.first..span.last + 1].has(true)
-        if is_free and 0 <= height <= 8 and slopes.all(slope => still_slopes(slope, moved)) {
+        if is_free and 0 <= height <= 8 and slopes.all(slope => is_unspoiled(slope, moved)) {
           options.push((note, height, moved))
         }
       }

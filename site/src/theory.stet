@@ -78,3 +78,50 @@ pub spec fn copies_clash(tune: Tune, a: Entrance, b: Entrance, tick: Int) -> Boo
 pub spec fn lap_clashes(tune: Tune, entrance: Entrance, singing: [Entrance]) -> Int {
   range_list(0, 32).sum(tick => singing.count(other => copies_clash(tune, entrance, other, tick)))
 }
+
+// How far the line rises between two half beats. It's none if either is a rest, or is off its end.
+pub spec fn rise(melody: Melody, from: Int, to: Int) -> Int? {
+  (try try melody.steps.get(to)) - (try try melody.steps.get(from))
+}
+
+// The line climbs or stays level from this half beat to the next, or descends if `sign` is -1.
+pub spec fn carries_on(melody: Melody, sign: Int, place: Int) -> Bool {
+  rise(melody, place, place + 1) is some(steps) and sign * steps >= 0
+}
+
+// A climb or a descent runs from a turn, a rest or an end of the line to the next.
+pub spec fn is_slope(melody: Melody, sign: Int, from: Int, to: Int) -> Bool {
+  not carries_on(melody, sign, from - 1)
+    and not carries_on(melody, sign, to)
+    and (every place in from..to { carries_on(melody, sign, place) })
+    and rise(melody, from, to) is some(steps)
+    and sign * steps > 0
+}
+
+// No note is split, no two that touch change places, and no slope is flattened altogether.
+pub spec fn still_slopes(drawn: Melody, now: Melody, sign: Int) -> Bool {
+  (every place in 0..32 {
+    if carries_on(drawn, sign, place) { carries_on(now, sign, place) }
+  })
+    and every to in 0..32 {
+      every from in 0..to {
+        if is_slope(drawn, sign, from, to) {
+          rise(now, from, to) is some(steps) and sign * steps > 0
+        }
+      }
+    }
+}
+
+// Rests and kept half beats are as they were, and no other has moved by more than a step.
+pub spec fn stays_close(drawn: Melody, kept: [Bool], now: Melody) -> Bool {
+  every place in 0..32 {
+    now.steps[place] == drawn.steps[place]
+      or (not kept[place]
+        and (drawn.steps[place], now.steps[place]) is (some(a), some(b))
+        and (a - b).abs() == 1)
+  }
+}
+
+pub spec fn is_still_my_line(drawn: Melody, kept: [Bool], now: Melody) -> Bool {
+  stays_close(drawn, kept, now) and still_slopes(drawn, now, 1) and still_slopes(drawn, now, -1)
+}
