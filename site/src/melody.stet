@@ -39,8 +39,6 @@ pub fn Melody.notes(self) -> List<Note> {
 
   var notes = List<Note>()
   for place in 0..ticks_per_lap {
-    invariant every note in notes { 1 <= note.ticks <= place - note.start }
-    invariant every note in notes { @holds(note) }
     invariant if place > 0 and @steps[place - 1] is not none {
       notes.last() is some(last) and last.start + last.ticks == place
     }

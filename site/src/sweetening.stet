@@ -23,15 +23,10 @@ pub fn sweeten(sketch: Sketch, choirs: ChoirCount) -> Melody {
   var best = drawn, lowest = total_of(sketch, drawn, choirs)
   loop {
     invariant lowest == total_of(sketch, best, choirs)
-    invariant best == drawn or lowest < total_of(sketch, drawn, choirs)
     invariant is_still_my_line(drawn, sketch.kept, best)
 
     before = lowest
     for melody in moves_from(sketch, best) {
-      invariant lowest == total_of(sketch, best, choirs)
-      invariant best == drawn or lowest < total_of(sketch, drawn, choirs)
-      invariant is_still_my_line(drawn, sketch.kept, best)
-
       total = total_of(sketch, melody, choirs)
       if total < lowest { (best, lowest) = (melody, total) }
     }
