@@ -3,7 +3,7 @@
 import assert from "node:assert/strict";
 import { network, withChromium } from "./lib/chromium.mjs";
 import { sampleRate } from "./lib/pitch.mjs";
-import { assumeInTime, expectSameSound, perform, whenQuiet, withTune } from "./lib/tape.mjs";
+import { assumeInTime, drag, expectSameSound, perform, whenQuiet, withTune } from "./lib/tape.mjs";
 
 const jagged = { line: "76830141227756564615681765326415", mood: "bright", choirs: 8, tempo: 60 };
 const sweeter = "76831150337757464615681755227426";
@@ -57,6 +57,15 @@ async function keepTime(openTab) {
   expectSameSound("With Sweeten", heard, await perform(openTab, jagged, seconds, redo, prepare));
 }
 
+async function keepWhileSinging(openTab) {
+  const tapWithKeep = async (tab) => {
+    await tab.run(`reach(0.3).then(() => button("Keep").click())`);
+    for (const place of [2, 3, 4]) await drag(tab, [[place, 8]]).then((letGo) => letGo());
+    assert.equal(await tab.run(`document.querySelectorAll(".kept").length`), 3);
+  };
+  expectSameSound("With Keep", await perform(openTab, jagged, 3, tapWithKeep), await perform(openTab, jagged, 3));
+}
+
 async function dropTheAnswer(openTab) {
   for (const moods of [["Solemn"], ["Solemn", "Bright"]]) {
     await withTune(openTab, jagged, async (tab) => {
@@ -92,6 +101,7 @@ await withChromium(async (openTab) => {
   await answerInTime(openTab, jagged, sweeter, "from 219 to 20.");
   await answerInTime(openTab, hardest, "42626461815370752062646151337340", "from 237 to 5.");
   await whenQuiet(keepTime, openTab);
+  await keepWhileSinging(openTab);
   await dropTheAnswer(openTab);
   await loseTheConnection(openTab);
 });
