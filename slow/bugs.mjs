@@ -178,6 +178,52 @@ export const bugs = [
     from: "8 * bytes_per_sample",
     to: "8" },
 
+  // In sweetening and keeping.
+  { title: "the chart is read a step too low",
+    file: "entrances.stet", caughtBy: ["prove", "entrances.tests"],
+    from: "total += chart[tick][step + widest_shift]",
+    to: "total += chart[tick][max(step + widest_shift - 1, 0)]" },
+  { title: "the total leaves out the last choir",
+    file: "round.stet", caughtBy: ["prove", "round.tests"],
+    from: "for choir in 0..choirs {",
+    to: "for choir in 0..choirs - 1 {" },
+  { title: "Sweeten works for eight choirs, however many are wanted",
+    file: "sweetening.stet", caughtBy: ["prove", "sweetening.tests"],
+    from: "melody }).total(choirs)",
+    to: "melody }).total(max(choirs, 8))" },
+  { title: "Sweeten moves a note by two steps",
+    file: "sweetening.stet", caughtBy: ["prove", "sweetening.tests"],
+    from: "..=note.step + 1",
+    to: "..=note.step + 2" },
+  { title: "Sweeten flattens a climb",
+    file: "sweetening.stet", caughtBy: ["prove", "sweetening.tests"],
+    from: "if was_slope and",
+    to: "if was_slope and direction == :down and" },
+  { title: "Sweeten lets a descent turn back",
+    file: "sweetening.stet", caughtBy: ["prove", "sweetening.tests"],
+    from: "if not goes_on(moved,",
+    to: "if direction == :up and not goes_on(moved," },
+  { title: "Sweeten moves a note whose first half beat is free",
+    file: "sketch.stet", caughtBy: ["prove", "sweetening.tests"],
+    from: "@kept[note.start..note.start + note.ticks].has(true)",
+    to: "@kept[note.start]" },
+  { title: "Sweeten gives a tie to the higher step",
+    file: "sweetening.stet", caughtBy: ["sweetening.tests"],
+    from: "for height in note.step - 1..=note.step + 1",
+    to: "for height in [note.step + 1, note.step, note.step - 1]" },
+  { title: "Sweeten never puts a note back",
+    file: "sweetening.stet", caughtBy: ["sweetening.tests"],
+    from: "if current.steps[note.start] == step {",
+    to: "if current.steps[note.start] == step or step == note.step {" },
+  { title: "Sweeten's answer outlasts a stroke",
+    file: "sweetener.stet", caughtBy: ["sweetener.tests"],
+    from: "studio.stroke is not none or ",
+    to: "" },
+  { title: "a borrowed song stays kept where its notes are the same",
+    file: "studio.stet", caughtBy: ["studio.tests"],
+    from: "it = Sketch(next)",
+    to: "it = Sketch.parse(next, it.kept_spelling()) else Sketch(next)" },
+
   // In the styles.
   { title: "the beam makes scroll bars",
     file: "dome.css", caughtBy: ["app.tests"],

@@ -53,6 +53,20 @@ test "a jagged line is sweetened" {
     == (219, 20, "76831150337757464615681755227426")
 }
 
+// These answers came from a separate program. Without the rule, they'd end 111 and 666655557.
+test "neither a descent nor a climb turns back" {
+  expect sweetened("33335554444333332222444331111000")
+    == (137, 86, "33335554444333332222444330000000")
+  expect sweetened("22221111133333222244444555566668")
+    == (171, 43, "22221111133333222244444555577777")
+}
+
+// The four 0s go up a step, and come back after other notes have moved.
+test "a note that has moved may move back" {
+  expect sweetened("22221110000222444335555442244555")
+    == (125, 38, "22221110000222444335555441133555")
+}
+
 // This model follows the ticket's words. It has a height for each note, and lists the slopes first.
 data Span { first: Int, last: Int, height: Int }
 data Slope { first: Int, last: Int, sign: Int }
