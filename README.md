@@ -34,13 +34,13 @@ The *total*, beside Sweeten, adds up the Clashes column for as many choirs as th
   that lowers the total most, until none does. A tie goes to the earlier note, then the lower height.
 - **Its answer** comes within three seconds, as one change, and neither starts nor stops the singing.
   It's dropped if a stroke begins first, or if the line, the mood, the number of choirs or what's
-  kept changes, even if that's changed back.
-- **The page says how the total fell,** and shows where the moved notes were, until the line, the
-  mood or the number of choirs changes. So that stays through a second press that finds nothing
+  kept changes, even if that's changed back. If its script can't be loaded, the page says so.
+- **The page says how the total fell,** and marks in dashes where the moved notes were, until the
+  line, the mood or the number of choirs changes. That stays through a second press that finds nothing
   better. "Nothing better" goes at those changes too, and also when a note is kept or freed.
 - **Keep** a note by tapping at its angle, or with K at the keyboard's cursor. If any of it was kept,
-  that frees it all. Sweeten never moves a note that has a kept half beat. Keeping can be undone, and
-  doesn't affect the sound.
+  that frees it all. Each kept half beat wears a heart, and Sweeten never moves a note that has one.
+  Keeping can be undone, and doesn't affect the sound.
 - **Drawing or erasing** frees just the half beats that it changes. Clear, borrowing a tune and
   Surprise me free them all, and a new mood frees none.
 - **A link** whose number of choirs is missing or damaged opens with eight. If what's kept is missing
@@ -79,8 +79,8 @@ The browser's audio thread counts out the round by itself, and the picture follo
 ## The rules that it keeps
 
 A proof holds for every line and mood, in calls that return. The claims take the meaning of a pitch,
-a clash and an available entrance from theory.stet, which shares no function with the code. Nothing
-proves that file right, so it's the one to read.
+a clash, an available entrance and a climb from theory.stet, which shares no function with the code.
+Nothing proves that file right, so it's the one to read.
 
 | Rule | Proved | Only tested |
 |-|-|-|
@@ -88,6 +88,8 @@ proves that file right, so it's the one to read.
 | Each new choir takes the available entrance with the fewest clashes | No available entrance has fewer clashes than the one chosen, whether they're counted between choirs (round.stet) or among the pitches that their voices are given (harmony.stet). No two choirs share a delay, and none clashes with itself. The ranking has every available entrance, in order (entrances.stet) | How ties go, which is compared with a plain search |
 | All entrances fall on whole beats | Choirs join, leave and take up a new line only on a whole beat, and the next one joins just when its copy begins (performance.stet, playhead.stet). All forty voices take up a cue on the same sample (synth.stet). The sound begins on a whole beat, and no later order to sing can move it. Counted in samples, each half beat lasts as long as its tempo says, and none is skipped or repeated (playhead.stet, player.stet) | That the browser goes on playing those samples while the page is stalled |
 | Adding voices never overloads the volume | Every sample that the synthesizer puts out is under full scale, because it ends in a limiter, which checks each one at run time. In any cue, live or saved, the voices' shares of power add up to no more than a fixed amount, and each singer aims at its share (synth.stet) | That a singer's sound has that power. That the choir is loud enough, and that on three sample lines it never needs the limiter. On some other lines, that does catch a few peaks |
+| Sweeten never makes it worse | Either the line that it works out is the same, or that line's total is lower, for the mood and the number of choirs that it was given (sweetening.stet). A total is the sum of those choirs' clashes (round.stet) | That it finds a lower total when a move would give one, takes the best move and breaks ties as it should, which is compared with a plain search. That the page asks about the present line, and drops a late answer. How long it takes |
+| It's still my line | In the line that Sweeten works out, no half beat has moved by more than a step, and rests and kept half beats are as they were. No note is split, no two that touch have changed places, and every climb still climbs and every descent still descends (sweetening.stet). A redraw frees just the half beats that it changes, and keeping changes no note (sketch.stet) | Which half beats a tap keeps. That the page puts the answer in place as one change |
 
 - **The WAV file.** It's proved that its score gives each voice its own part or silence, and nothing
   to a choir that isn't wanted (recording.stet). That no note or choir is left out is only tested,
@@ -105,21 +107,25 @@ the picture. They go by the sound's own clock, so a busy machine doesn't fail th
 reason, they wouldn't notice a device that's too slow for the synthesizer itself. If the machine is
 too busy to press a button on time or to watch, the last two try again, and then report a skip.
 
+test/sweeten.mjs presses Sweeten there, and listens as the choirs take up its answer. It also times
+that answer, by the best of up to five tries. The hardest line that a search found took 1.2 seconds
+on the machine where this was written, so a processor that's three times slower could miss the limit.
+
     stet prove --thorough
     stet test --thorough --scripts
-    slow/plant_bugs.mjs    # plants each bug of slow/bugs.mjs, and sees it caught (fifteen minutes)
+    slow/plant_bugs.mjs    # plants each bug of slow/bugs.mjs, and sees it caught (twenty minutes)
     stet build && SITE=site/tmp/site slow/draw_for_a_minute.mjs
 
 ## The code
 
 | In site/src | Files |
 |-|-|
-| The music | melody, scale, entrances, round, voices, performance, playhead, songbook |
+| The music | melody, scale, entrances, round, voices, performance, playhead, songbook, sketch, sweetening |
 | Only for proofs | theory, harmony |
 | The sound | vowels, singer, hall, volume, synth, player, recording |
 | From the hand to notes | geometry, stroke |
 | The page's state | studio, conductor, speaker, spotlight, link |
-| The views | app, dome, vault, lines, gallery, beam, caption, controls, keyboard, choirs, ranking, words |
+| The views | app, dome, vault, lines, gallery, beam, caption, controls, keyboard, sweetener, choirs, ranking, words |
 
 It uses Stet's look, icons, toasts, shortcuts, list_keys, extra/undo and extra/data_table. The map
 of entrances is an SVG and not a data table, since it's a heat map with nothing to sort. It has no
