@@ -129,6 +129,10 @@ export const bugs = [
     file: "beam.stet", caughtBy: ["watch.mjs"],
     from: "playhead.time_into_tick()",
     to: "playhead.time_into_tick() / 100" },
+  { title: "the beam waits for a slow frame, and stays behind",
+    file: "beam.stet", caughtBy: ["watch.mjs"],
+    from: "sweep.start_time = window.performance.now() - F64(sung.ms())",
+    to: "sweep.current_time = sung.ms()" },
   { title: "a pause skips to the next beat",
     file: "performance.stet", caughtBy: ["prove"],
     from: "@now -= @now % ticks_per_beat",

@@ -68,6 +68,17 @@ async function watchAfterStalls(openTab) {
   expectShown(sights, "caption", (time) => `${time < 3.2 ? 5 : 10} voices are singing`);
 }
 
+// This runs in the page. It holds up the frame in which the beam begins to move.
+function delayTheFirstFrame() {
+  if (document.querySelector(".beam:not(.still)")) stall(0.2);
+  else requestAnimationFrame(delayTheFirstFrame);
+}
+
+async function watchASlowFirstFrame(openTab) {
+  const sights = await watch(openTab, { ...stair, tempo: 40 }, 1.5, (tab) => tab.run(`(${delayTheFirstFrame})()`));
+  expectBeam(sights, (ticks) => 0.75 * ticks);
+}
+
 async function watchANewTempo(openTab) {
   const sights = await watch(openTab, { ...stair, tempo: 40 }, 2, async (tab) => {
     await tab.run(`reach(0.2).then(() => slide("Tempo", 100))`);
@@ -80,6 +91,7 @@ async function watchAfterAPause(openTab) {
   let resumed;
   const sights = await watch(openTab, { ...stair, tempo: 40 }, 2, async (tab) => {
     await tab.run(`reach(0.3).then(() => button("Pause").click())`);
+    assert.equal(await tab.run(`breathe().then(() => document.querySelector(".beam").getAnimations()[0].playState)`), "paused");
     resumed = await tab.run(`reach(0.8).then(() => (button("Sing").click(), now()))`);
   });
   const later = sights.filter((sight) => sight.time > resumed + 0.1);
@@ -88,5 +100,7 @@ async function watchAfterAPause(openTab) {
 }
 
 await withChromium(async (openTab) => {
-  for (const test of [watchTheStair, watchAfterStalls, watchANewTempo, watchAfterAPause]) await whenQuiet(test, openTab);
+  for (const test of [watchTheStair, watchAfterStalls, watchASlowFirstFrame, watchANewTempo, watchAfterAPause]) {
+    await whenQuiet(test, openTab);
+  }
 });

@@ -14,7 +14,14 @@ pub view Beam(playhead: Playhead, moving_since: MonotonicTime?) {
     beam = document.element("div#beam")
     var sung = playhead.time_into_tick()
     if moving_since is some(since) { sung += Clock.monotonic() - since }
-    for sweep in beam.get_animations() { sweep.current_time = sung.ms() }
+    for sweep in beam.get_animations() {
+      // Without a start time, a moving sweep would wait for the next frame, and then stay behind.
+      if moving_since is none {
+        sweep.current_time = sung.ms()
+      } else {
+        sweep.start_time = window.performance.now() - F64(sung.ms())
+      }
+    }
   }
 
   performance = playhead.performance
