@@ -108,8 +108,9 @@ reason, they wouldn't notice a device that's too slow for the synthesizer itself
 too busy to press a button on time or to watch, the last two try again, and then report a skip.
 
 test/sweeten.mjs presses Sweeten there, and listens as the choirs take up its answer. It also times
-that answer, by the best of up to five tries. The hardest line that a search found took 1.2 seconds
-on the machine where this was written, so a processor that's three times slower could miss the limit.
+that answer, by the best of up to three tries, and reports a skip if it's late with no core to spare.
+The hardest line that a search found took 1.2 seconds on the machine where this was written, so a
+processor that's three times slower could miss the limit.
 
     stet prove --thorough
     stet test --thorough --scripts

@@ -219,6 +219,10 @@ export const bugs = [
     file: "sweetening.stet", caughtBy: ["sweetening.tests"],
     from: "if current.steps[note.start] == step {",
     to: "if current.steps[note.start] == step or step == note.step {" },
+  { title: "Sweeten takes too long, for want of the chart",
+    file: "entrances.stet", caughtBy: ["sweeten.mjs"],
+    from: "clashes: @look_up_clashes(entrance, chart)",
+    to: "clashes: @count_clashes(entrance, singing)" },
   { title: "Sweeten's answer outlasts a stroke",
     file: "sweetener.stet", caughtBy: ["sweetener.tests"],
     from: "studio.stroke is not none or ",

@@ -1,6 +1,7 @@
 #!/usr/bin/env node
 // Presses Sweeten in Chromium, where it runs on a real worker, in real time.
 import assert from "node:assert/strict";
+import { cpus } from "node:os";
 import { network, withChromium } from "./lib/chromium.mjs";
 import { sampleRate } from "./lib/pitch.mjs";
 import { assumeInTime, drag, expectSameSound, perform, whenQuiet, withTune } from "./lib/tape.mjs";
@@ -23,18 +24,26 @@ const sweeten = (tab) =>
     return performance.now() - pressed;
   })()`);
 
-// The limit is for a processor at full speed, so the best of a few tries counts.
-async function answerInTime(openTab, tune, line, fall) {
-  const times = [];
-  while (!(times.at(-1) < 3000)) {
-    assert(times.length < 5, `Sweetening ${tune.line} took ${times.map(Math.round).join(", ")} ms.`);
-    await withTune(openTab, tune, async (tab) => {
-      times.push(await sweeten(tab));
-      assert((await tab.run(outcome)).includes(fall));
-      await tab.expectSoon(`the line is ${line}`, `location.search.includes("${line}")`);
-    });
-  }
-}
+const idleMilliseconds = () => cpus().reduce((sum, core) => sum + core.times.idle, 0);
+
+// The limit is for a processor at full speed. So the best of a few tries counts, and a slow one
+// counts only if the machine had a core to spare.
+const timeTheAnswer = (tune, line, fall) =>
+  async function answerInTime(openTab) {
+    const times = [];
+    while (!(times.at(-1) < 3000)) {
+      assert(times.length < 3, `Sweetening ${tune.line} took ${times.map(Math.round).join(", ")} ms.`);
+      await withTune(openTab, tune, async (tab) => {
+        const idleBefore = idleMilliseconds();
+        const time = await sweeten(tab);
+        const spareCores = (idleMilliseconds() - idleBefore) / time;
+        assert((await tab.run(outcome)).includes(fall));
+        await tab.expectSoon(`the line is ${line}`, `location.search.includes("${line}")`);
+        assumeInTime(time < 3000 || spareCores >= 1);
+        times.push(time);
+      });
+    }
+  };
 
 // Up to some whole beat, the sound is that of the old line. From there, it's what Redo would give.
 async function keepTime(openTab) {
@@ -98,10 +107,10 @@ async function loseTheConnection(openTab) {
 }
 
 await withChromium(async (openTab) => {
-  await answerInTime(openTab, jagged, sweeter, "from 219 to 20.");
-  await answerInTime(openTab, hardest, "42626461815370752062646151337340", "from 237 to 5.");
   await whenQuiet(keepTime, openTab);
   await keepWhileSinging(openTab);
   await dropTheAnswer(openTab);
   await loseTheConnection(openTab);
+  await whenQuiet(timeTheAnswer(jagged, sweeter, "from 219 to 20."), openTab);
+  await whenQuiet(timeTheAnswer(hardest, "42626461815370752062646151337340", "from 237 to 5."), openTab);
 });
