@@ -18,11 +18,25 @@ synthesizer can't be loaded, and tries again at the next Sing.
   beat every choir moves to its new place in the new line. Escape or Undo abandons a stroke, as does
   a touch that the system cancels. Any other interruption keeps what you've drawn.
 - **Pause,** and Sing goes on from the start of the beat that was cut short.
-- **Pick a choir** in the table to see every entrance that it tried, and point at one, with the
-  mouse or the arrow keys, to see where it would have clashed.
+- **Pick a choir** in the table to hear it sing out, and to see every entrance that it tried. Point
+  at one, with the mouse or the arrow keys, to see where it would have clashed.
 - **Sweeten** mends a line that clashes, and **Keep** protects the notes that you love from it.
 - **Copy link** shares the line, the mood, the tempo, the number of choirs and what's kept. **Save
   audio** makes a WAV file of a whole performance.
+
+## Picking a choir
+
+- **The picked choir is turned up and the others down,** so that each of its singers has four times
+  the power (6 dB more) of any other, and all together have what they had before. The balance goes
+  by how many choirs have joined, whether or not they're resting. Nothing else in the sound changes.
+- **The sound is as if none were picked** until that choir has joined, while it's the only one that
+  has, and once the Choirs slider has sent it away.
+- **Picking, unpicking or picking another** fades in from the next whole beat, and neither starts nor
+  stops the singing. Pointing at the map doesn't affect the sound.
+- **Choir I** stands out on the dome when it's picked, with no clashes to mark. It had no entrance to
+  choose, so the map, and pointing at it, behave as if none were picked.
+- **The pick lasts** until it's pressed again, another is picked or the ceiling is blank. Undo, links
+  and reloads don't carry it, and Save audio ignores it.
 
 ## Sweetening and keeping
 
@@ -57,9 +71,9 @@ The browser's audio thread counts out the round by itself, and the picture follo
 - **The beam, the mouths and the caption** are within 100 ms of the sound, apart from the audio
   device's own delay, and catch up after a stall. The button and the caption answer Sing at once,
   even while the device is waking. With no sound to follow, the picture goes by the page's clock.
-- **A new line, mood or number of choirs** is heard from the next whole beat. On a busy page, if that
-  beat is under 400 ms away, it may be the one after. A new tempo holds by then too, and usually from
-  the next half beat.
+- **A new line, mood, pick or number of choirs** is heard from the next whole beat. On a busy page,
+  if that beat is under 400 ms away, it may be the one after. A new tempo holds by then too, and
+  usually from the next half beat.
 - **After Pause, Clear or starting again,** no later note is heard, though the echo dies away. A
   button that's pressed during a stall acts when the stall ends.
 
