@@ -1,7 +1,8 @@
 import math { tau }
 import ./vowels { sample_rate }
 
-pub fn loudness(samples: [F64]) -> F64 { (math.dot(samples, samples) / F64(samples.size)).sqrt() }
+pub fn power(samples: [F64]) -> F64 { math.dot(samples, samples) / F64(samples.size) }
+pub fn loudness(samples: [F64]) -> F64 { power(samples).sqrt() }
 
 // How much of this frequency the samples have.
 pub fn strength_at(samples: [F64], hertz: F64) -> F64 {

@@ -3,21 +3,26 @@ import math { tau, pi }
 import random
 import ./hall { Hall }
 import ./performance { ChoirCount, Performance }
-import ./round { choir_count }
+import ./round { Choir, choir_count }
 import ./singer { Singer }
 import ./voices { Chord, Voice, choir_of, part_of, silence, voice_count }
-import ./volume { Limiter, Stereo, ceiling, voice_power }
+import ./volume { Fader, Limiter, Stereo, ceiling, emphasis, voice_power }
 import ./vowels { Waves }
 
 // What to sing for one tick.
-pub type Cue { pub readonly chord: Chord, pub readonly choirs: ChoirCount }
+pub type Cue {
+  pub readonly chord: Chord,
+  pub readonly choirs: ChoirCount,
+  pub readonly picked: Choir? = none,
+}
   // Nobody sings who wasn't counted when the power was shared out.
   claim every voice in 5 * @choirs..40 { @chord[voice] is none }
 
-pub fn Cue.new(performance: Performance) -> Cue {
+pub fn Cue.new(performance: Performance, picked: Choir? = none) -> Cue {
   claim result.chord == performance.chord() and result.choirs == performance.choirs_singing
+  claim result.picked == picked
 
-  Cue { chord: performance.chord(), choirs: performance.choirs_singing }
+  Cue { chord: performance.chord(), choirs: performance.choirs_singing, picked }
 }
 
 pub fn Cue.for_chord(chord: Chord, choirs: ChoirCount) -> Cue {
@@ -33,7 +38,9 @@ pub proof fn no_cue_is_too_loud(cue: Cue) {
   claim F64(cue.chord.count(tone => tone is not none)) * voice_power(cue.choirs) <= 0.029
 }
 
-data Seat { singer: Singer, balance: Stereo }
+// A pick moves the fader, and not the singer's own level. A singer stops wavering once it has died
+// away, so a louder one would stop later, and come back with a different wave.
+data Seat { singer: Singer, fader: Fader, balance: Stereo }
 
 pub type Synth { waves: Waves, seats: List<Seat>, hall: Hall, limiter: Limiter }
   claim @seats.size == 40
@@ -62,7 +69,7 @@ pub fn Synth.new() -> Synth {
 
   var rng = random.new(40), seats = List<Seat>()
   for voice in 0..voice_count {
-    seats.push(Seat { singer: Singer(edit rng), balance: balance_of(voice) })
+    seats.push(Seat { singer: Singer(edit rng), fader: Fader(), balance: balance_of(voice) })
   }
 
   Synth { waves: Waves(), seats, hall: Hall(), limiter: Limiter() }
@@ -75,6 +82,7 @@ pub fn Synth.begin(edit self, cue: Cue) {
   level = voice_power(cue.choirs).sqrt()
   for voice, edit seat in @seats {
     if cue.chord[voice] is some(tone) { seat.singer.sing(tone, level) } else { seat.singer.rest() }
+    seat.fader.wanted_gain = emphasis(choir_of(voice), cue.choirs, cue.picked).sqrt()
   }
 }
 
@@ -87,7 +95,7 @@ pub fn Synth.next_frame(edit self) -> Stereo {
 
   var left = 0.0, right = 0.0
   for edit seat in @seats {
-    sample = seat.singer.next_sample(@waves)
+    sample = seat.fader.apply(seat.singer.next_sample(@waves))
     left += sample * seat.balance.left
     right += sample * seat.balance.right
   }

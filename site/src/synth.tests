@@ -2,7 +2,7 @@ import ./helpers { tune_of }
 import ./performance { Performance }
 import ./round { Round }
 import ./songbook { Song }
-import ./sound_helpers { both_ears, has_pitch, loudness }
+import ./sound_helpers { both_ears, has_pitch, loudness, power }
 import ./voices { Tone, silence }
 import ./vowels { samples_in }
 
@@ -72,4 +72,82 @@ test "the hall rings on after the singers stop, and then is quiet" {
   expect loudness(listen(edit synth, 0.4)) > singing / 20.0
   _ = listen(edit synth, 3.0)
   expect loudness(listen(edit synth, 0.4)) < singing / 1000.0
+}
+
+pub fn without_echo() -> Synth { Synth { ..Synth(), hall: hall.open_air() } }
+
+// The power of one voice of this choir, once it has settled, while all the others rest.
+fn power_of(fresh: Synth, choir: Choir, choirs: ChoirCount, picked: Choir?) -> F64 {
+  var synth = copy fresh
+  synth.begin(Cue { chord: solo(5 * choir + choir % 5, pitch: 81).chord, choirs, picked })
+  _ = listen(edit synth, 0.4)
+  power(listen(edit synth, 0.1))
+}
+
+test "a singer in the picked choir has four times the power of any other, and the total holds" {
+  set_time_limit(120s)
+  choirs = each(2, 3, 8)
+  fresh = without_echo()
+  usual = power_of(fresh, 0, choirs, none)
+  for picked in 0..choirs {
+    powers = List.filled_by(choirs, choir => power_of(fresh, choir, choirs, picked) / usual)
+    expect powers[picked] > 1.5 and powers.sum().is_near(F64(choirs), 0.02)
+    for choir, other in powers {
+      expect choir == picked or (powers[picked] / other).is_near(4.0, 0.02)
+    }
+  }
+}
+
+test "a pick makes no difference to a choir that's alone, or if the picked one hasn't joined" {
+  fresh = without_echo()
+  for (choirs, picked) in [(1, 0), (1, 1), (3, 3), (4, 5), (7, 7)] {
+    expect power_of(fresh, 0, choirs, picked) == power_of(fresh, 0, choirs, none)
+  }
+}
+
+// A wave that's only turned up or down is a multiple of the plain one, at every sample. A click
+// would be a jump in that multiple. The rest is long enough for the singer to die away.
+test "a pick only turns a singer's wave up or down, and does so gradually" {
+  var plain = without_echo(), turned = without_echo(), gain = 1.0
+  note = solo(15).chord
+  steps: List<(Chord, Choir?, F64)> = [
+    (note, none, 1.0),
+    (note, 3, 1.706),
+    (note, 5, 0.853),
+    (note, 3, 1.706),
+    (silence, 3, 1.706),
+    (note, 3, 1.706),
+    (note, none, 1.0),
+  ]
+  for (chord, picked, settled) in steps {
+    plain.begin(Cue { chord, choirs: 8 })
+    turned.begin(Cue { chord, choirs: 8, picked })
+    (usual, heard) = (listen(edit plain, 1.0), listen(edit turned, 1.0))
+    for i, sample in usual {
+      expect (heard[i] == 0.0) == (sample == 0.0)
+      if sample == 0.0 { continue }
+      expect (heard[i] / sample).is_near(gain, 0.001)
+      gain = heard[i] / sample
+    }
+
+    expect gain.is_near(settled, 0.001)
+  }
+}
+
+// The third and seventh choirs are furthest to one side, so they put the most into one ear. When
+// all forty hold one note, that brings a peak to the limiter's threshold.
+test "with a choir picked, the round seldom needs the limiter" {
+  set_time_limit(120s)
+  (tune, allowed) = each((Song.evensong.tune(), 0), (tune_of("5".repeat(32)), 1))
+  round = Round(tune)
+  picked = each(0, 2, 6)
+  var performance = Performance(round), synth = Synth(), full_ticks = 0, loud_ticks = 0
+  while full_ticks < 32 {
+    synth.begin(Cue(performance, picked: picked))
+    if listen(edit synth, 0.3).any(sample => sample.abs() >= 0.88) { loud_ticks += 1 }
+    if performance.choirs_singing == 8 { full_ticks += 1 }
+    performance.advance(round, 8)
+  }
+
+  expect loud_ticks <= allowed
 }

@@ -1,7 +1,9 @@
 // Keeps the choir from overloading. The voices share a fixed amount of power, and a limiter catches
 // the rare moment when many of their waves happen to peak together.
 import ./performance { ChoirCount }
+import ./round { Choir }
 import ./voices { voices_per_choir }
+import ./vowels { sample_rate }
 
 // A loudspeaker overloads at 1.
 pub const ceiling = 0.9
@@ -16,6 +18,31 @@ pub fn voice_power(choirs: ChoirCount) -> F64 {
   claim 0.013 <= result * F64(choirs * voices_per_choir) <= 0.029
 
   full_power * F64(choirs + 6) / 14.0 / F64(choirs * voices_per_choir)
+}
+
+// A singer in the picked choir has this many times the power of any other.
+const picked_weight = 4
+
+// What a pick multiplies this choir's power by. The picked choir gains just what the others give
+// up, and those that are resting count too, so that the balance holds still.
+pub fn emphasis(choir: Choir, choirs: ChoirCount, picked: Choir?) -> F64 {
+  chosen = picked else return 1.0
+  if chosen >= choirs or choirs == 1 { return 1.0 }
+
+  weight = if choir == chosen { picked_weight } else { 1 }
+  F64(weight * choirs) / F64(picked_weight + choirs - 1)
+}
+
+const fade_samples = 0.045 * F64(sample_rate)
+
+// Turns a sound up or down gradually, so that it never clicks.
+pub type Fader { gain: F64 = 1.0, pub wanted_gain: F64 = 1.0 }
+
+pub fn Fader.new() -> Fader { Fader {} }
+
+pub fn Fader.apply(edit self, sample: F64) -> F64 {
+  @gain += (@wanted_gain - @gain) / fade_samples
+  @gain * sample
 }
 
 // This is a hair under the ceiling, to leave room for rounding.
