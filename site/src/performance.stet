@@ -18,7 +18,7 @@ pub fn Performance.new(round: Round) -> Performance {
   Performance { round, now: 0, choirs_singing: 1 }
 }
 
-fn Performance.is_on_beat(self) -> Bool { @now % ticks_per_beat == 0 }
+pub fn Performance.is_on_beat(self) -> Bool { @now % ticks_per_beat == 0 }
 
 // Moves on by a tick. `latest` is the round as it's now drawn, and `wanted` is how many choirs the
 // listener has asked for.

@@ -10,7 +10,7 @@ pub type Order = sing(Playhead) | stop
 pub type Player { synth: Synth, playhead: Playhead? = none, has_begun: Bool = false }
   // At every sample, the singers aim at just what the performance has for them.
   claim match @playhead {
-    some(playhead) => @synth.is_singing(Cue(playhead.performance))
+    some(playhead) => @synth.is_singing(Cue(playhead.performance, picked: playhead.picked))
     none => @synth.is_singing(Cue.rest()) and not @has_begun
   }
 
@@ -26,6 +26,7 @@ pub fn Player.obey(edit self, order: Order) -> Playhead? {
     heard.performance == before.performance
       and heard.progress == before.progress
       and heard.tempo == before.tempo
+      and heard.picked == before.picked
   }
 
   claim if (order, @playhead) is (:sing(given), some(kept)) {
@@ -42,7 +43,7 @@ pub fn Player.obey(edit self, order: Order) -> Playhead? {
 
   var first = given
   first.resume(given.plan)
-  @synth.begin(Cue(first.performance))
+  @synth.begin(Cue(first.performance, picked: first.picked))
   @playhead = first
   none
 }
@@ -73,7 +74,9 @@ fn Player.next_frame(edit self) -> Stereo {
   sound = @synth.next_frame()
   if edit @playhead is some(playhead) {
     @has_begun = true
-    if playhead.step() { @synth.begin(Cue(playhead.performance)) }
+    if playhead.step() {
+      @synth.begin(Cue(playhead.performance, picked: playhead.picked))
+    }
   }
 
   sound

@@ -1,8 +1,10 @@
 import ./helpers { tune_of }
+import ./performance { ChoirCount }
 import ./playhead { Plan, Tempo }
-import ./round { Round }
+import ./round { Choir, Round }
 import ./songbook { Song }
-import ./sound_helpers { both_ears, has_pitch, loudness, strength_of_pitch }
+import ./sound_helpers { both_ears, has_pitch, loudness, power, strength_of_pitch }
+import ./synth { without_echo }
 import ./vowels { samples_in }
 
 const stair_pitches = [44, 46, 48, 51, 53, 56]
@@ -95,4 +97,105 @@ test "a device that wakes late joins in on the beat that the page has got to" {
   for _ in 0..samples_in(1.7) { _ = shown.step() }
   expect player.obey(:sing(shown)) is none
   expect has_pitch(listen(edit player, 0.5), 48)
+}
+
+// The choirs enter a beat apart, and each sings for one beat a lap, so they're heard one at a time.
+// A beat is a second.
+fn by_turns(picked: Choir?, choirs: ChoirCount = 8) -> Plan {
+  Plan { round: Round(tune_of("55")), choirs, tempo: 60, picked }
+}
+
+// Returns each beat of so many laps, without the echo. Each later plan is given during beat 10.
+fn hear_laps(laps: Int, plans: [Plan]) -> List<List<F64>> {
+  var player = Player { synth: without_echo() }, beats = List<List<F64>>()
+  _ = player.obey(:sing(Playhead(plans[0])))
+  for beat in 0..16 * laps {
+    if beat % 16 == 9 and plans.get(beat / 16 + 1) is some(plan) {
+      _ = player.obey(:sing(Playhead(plan)))
+    }
+
+    var block = List.filled(2 * samples_in(1.0), F32(0))
+    player.fill(edit block)
+    beats.push(block.map(sample => F64(sample)))
+  }
+
+  beats
+}
+
+// Two voices in unison swell and fade against each other, so even with no pick, no two choirs have
+// quite the same power in a beat. This compares each with itself, once the last has died away.
+fn rise(heard: [List<F64>], plain: [List<F64>], lap: Int, choir: Choir) -> F64 {
+  beat = 16 * (lap - 1) + choir
+  power(heard[beat][16_000..]) / power(plain[beat][16_000..])
+}
+
+fn sings_out(heard: [List<F64>], plain: [List<F64>], lap: Int, picked: Choir) -> Bool {
+  rises = List.filled_by(8, choir => rise(heard, plain, lap, choir))
+  rises[picked] > 2.0 and rises.count(other => (rises[picked] / other).is_near(4.0, 0.01)) == 7
+}
+
+test "a pick turns up choir IV, another turns up VI in its place, and unpicking leaves no trace" {
+  set_time_limit(120s)
+  plain = hear_laps(4, [by_turns(none)])
+  heard = hear_laps(4, [by_turns(none), by_turns(3), by_turns(5), by_turns(none)])
+  expect heard[..9] == plain[..9]
+  expect sings_out(heard, plain, 2, 3) and sings_out(heard, plain, 3, 5)
+  expect heard[48..] == plain[48..]
+  for beat in 16..24 { expect has_pitch(both_ears(heard[beat]), 60) }
+}
+
+test "a choir that's picked before it joins makes no difference until then, and enters louder" {
+  (plain, heard) = (hear_laps(1, [by_turns(none)]), hear_laps(1, [by_turns(3)]))
+  expect heard[..3] == plain[..3]
+  expect power(heard[3]) > 2.0 * power(plain[3])
+}
+
+// The note is shorter here, so that choir III has died away. As one of four, IV has 4/7 of the
+// power.
+test "a picked choir has all of its rise from the moment that it enters" {
+  openings = [by_turns(none), by_turns(3)].map(
+    plan => power(hear_laps(1, [Plan { ..plan, round: Round(tune_of("5")) }])[3][..640])
+  )
+  expect (openings[1] / openings[0]).is_near(16.0 / 7.0, 0.01)
+}
+
+test "a picked choir sings out only while the slider asks for it" {
+  set_time_limit(120s)
+  slider: List<ChoirCount> = [4, 4, 8, 8, 5]
+  plain = hear_laps(5, slider.map(choirs => by_turns(none, choirs: choirs)))
+  heard = hear_laps(5, slider.map(choirs => by_turns(5, choirs: choirs)))
+  expect heard[..37] == plain[..37]
+  expect sings_out(heard, plain, 4, 5)
+  expect heard[64..] == plain[64..]
+}
+
+test "the first choir sings out too, unless it's the only one" {
+  set_time_limit(120s)
+  expect sings_out(
+    hear_laps(2, [by_turns(none), by_turns(0)]),
+    hear_laps(2, [by_turns(none)]),
+    2,
+    0,
+  )
+  expect hear_laps(2, [by_turns(0, choirs: 1)]) == hear_laps(2, [by_turns(none, choirs: 1)])
+}
+
+test "a pick is heard from the next whole beat" {
+  pressed = each(4.2, 4.9)
+  plan = Plan { round: Round(tune_of("3".repeat(32))), choirs: 2, tempo: 60 }
+  var player = start(plan)
+  _ = listen(edit player, pressed)
+  var left_alone = copy player
+  _ = player.obey(:sing(Playhead(Plan { ..plan, picked: 1 })))
+  expect listen(edit player, 5.0 - pressed) == listen(edit left_alone, 5.0 - pressed)
+  expect listen(edit player, 0.001) != listen(edit left_alone, 0.001)
+}
+
+test "after a pause, the pick is the latest one, from the first note" {
+  var player = start(by_turns(0))
+  _ = listen(edit player, 2.7)
+  var cut_short = player.obey(:stop) else panic("it had begun")
+  cut_short.plan = by_turns(2)
+  _ = player.obey(:sing(cut_short))
+  expect player.playhead?.picked == 2
 }

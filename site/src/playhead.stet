@@ -1,7 +1,7 @@
 // Keeps a performance in time, by counting samples of its sound.
 import ./melody { ticks_per_beat }
 import ./performance { ChoirCount, Performance }
-import ./round { Round }
+import ./round { Choir, Round }
 import ./vowels { sample_rate }
 
 pub const slowest = 40
@@ -11,7 +11,7 @@ pub const fastest = 110
 pub type Tempo = Int where slowest <= it <= fastest
 
 // What the listener has asked to hear.
-pub data Plan { round: Round, choirs: ChoirCount, tempo: Tempo }
+pub data Plan { round: Round, choirs: ChoirCount, tempo: Tempo, picked: Choir? = none }
 
 // Each sample adds the tempo to a tick's progress, and what's over is carried into the next tick.
 // So the beat doesn't drift, though a tick is seldom a whole number of samples.
@@ -24,11 +24,19 @@ pub type Playhead {
   pub readonly progress: Progress,
   // A tick ends at the tempo that it began with.
   pub readonly tempo: Tempo,
+  // The choir that's turned up for this beat.
+  pub readonly picked: Choir?,
   pub plan: Plan,
 }
 
 pub fn Playhead.new(plan: Plan) -> Playhead {
-  Playhead { performance: Performance(plan.round), progress: 0, tempo: plan.tempo, plan }
+  Playhead {
+    performance: Performance(plan.round),
+    progress: 0,
+    tempo: plan.tempo,
+    picked: plan.picked,
+    plan,
+  }
 }
 
 // How far it is around the lap. A minute has 1,920,000 samples, so that's what a beat counts for.
@@ -40,12 +48,15 @@ pub fn Playhead.step(edit self) -> Bool {
   claim result == (@performance.now != old @performance.now)
   claim @tempo == if result { @plan.tempo } else { old @tempo }
 
-  // The line and the choirs change on the first sample of a whole beat, and on no other.
+  // The line, the choirs and the pick change on the first sample of a whole beat, and on no other.
   claim if result and @performance.now % 2 == 0 {
-    @performance.round == @plan.round and @performance.choirs_singing <= @plan.choirs
+    @performance.round == @plan.round
+      and @performance.choirs_singing <= @plan.choirs
+      and @picked == @plan.picked
   } else {
     @performance.round == old @performance.round
       and @performance.choirs_singing == old @performance.choirs_singing
+      and @picked == old @picked
   }
 
   // The next choir joins on the very sample where its copy of the line begins.
@@ -64,6 +75,7 @@ pub fn Playhead.step(edit self) -> Bool {
   @progress += @tempo - whole_tick
   @tempo = @plan.tempo
   @performance.advance(@plan.round, @plan.choirs)
+  if @performance.is_on_beat() { @picked = @plan.picked }
   true
 }
 
@@ -72,6 +84,7 @@ pub spec fn Playhead.resumes(self, paused: Playhead, plan: Plan) -> Bool {
   @position() == paused.position() - paused.position() % 1_920_000
     and @plan == plan
     and @tempo == plan.tempo
+    and @picked == plan.picked
     and @performance.round == plan.round
     and @performance.choirs_singing == min(paused.performance.choirs_singing, plan.choirs)
 }
@@ -80,7 +93,7 @@ pub fn Playhead.resume(edit self, plan: Plan) {
   claim @resumes(old self, plan)
 
   @performance.resume(plan.round, plan.choirs)
-  (@progress, @tempo, @plan) = (0, plan.tempo, plan)
+  (@progress, @tempo, @picked, @plan) = (0, plan.tempo, plan.picked, plan)
 }
 
 fn Playhead.time_for(self, progress: Int) -> Duration {

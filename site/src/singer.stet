@@ -91,10 +91,12 @@ pub fn Singer.sing(edit self, tone: Tone, level: F64) {
 
 pub fn Singer.rest(edit self) { @wanted_level = 0.0 }
 
+pub fn Singer.is_silent(self) -> Bool { @wanted_level == 0.0 and @level < 1e-6 }
+
 pub fn Singer.next_sample(edit self, waves: Waves) -> F64 {
   claim identical(@aim(), old @aim())
 
-  if @wanted_level == 0.0 and @level < 1e-6 { return 0.0 }
+  if @is_silent() { return 0.0 }
   if @samples_to_tuning == 0 { @retune() }
   @samples_to_tuning -= 1
 

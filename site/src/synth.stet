@@ -69,7 +69,7 @@ pub fn Synth.new() -> Synth {
 
   var rng = random.new(40), seats = List<Seat>()
   for voice in 0..voice_count {
-    seats.push(Seat { singer: Singer(edit rng), fader: Fader(), balance: balance_of(voice) })
+    seats.push(Seat { singer: Singer(edit rng), fader: Fader(1.0), balance: balance_of(voice) })
   }
 
   Synth { waves: Waves(), seats, hall: Hall(), limiter: Limiter() }
@@ -81,8 +81,10 @@ pub fn Synth.begin(edit self, cue: Cue) {
 
   level = voice_power(cue.choirs).sqrt()
   for voice, edit seat in @seats {
+    // Silence can't click, so a singer who comes in from it does so at the right gain.
+    gain = emphasis(choir_of(voice), cue.choirs, cue.picked).sqrt()
+    if seat.singer.is_silent() { seat.fader = Fader(gain) } else { seat.fader.move_to(gain) }
     if cue.chord[voice] is some(tone) { seat.singer.sing(tone, level) } else { seat.singer.rest() }
-    seat.fader.wanted_gain = emphasis(choir_of(voice), cue.choirs, cue.picked).sqrt()
   }
 }
 

@@ -36,12 +36,17 @@ pub fn emphasis(choir: Choir, choirs: ChoirCount, picked: Choir?) -> F64 {
 const fade_samples = 0.045 * F64(sample_rate)
 
 // Turns a sound up or down gradually, so that it never clicks.
-pub type Fader { gain: F64 = 1.0, pub wanted_gain: F64 = 1.0 }
+pub type Fader { pub readonly gain: F64, pub readonly wanted_gain: F64 }
 
-pub fn Fader.new() -> Fader { Fader {} }
+pub fn Fader.new(gain: F64) -> Fader { Fader { gain, wanted_gain: gain } }
+
+pub fn Fader.move_to(edit self, gain: F64) { @wanted_gain = gain }
 
 pub fn Fader.apply(edit self, sample: F64) -> F64 {
-  @gain += (@wanted_gain - @gain) / fade_samples
+  gap = @wanted_gain - @gain
+
+  // Rounding would leave it a hair short for ever.
+  @gain = if gap.abs() < 1e-6 { @wanted_gain } else { @gain + gap / fade_samples }
   @gain * sample
 }
 
