@@ -53,20 +53,15 @@ view ChoirTable() {
   </data_table.Table>
 }
 
-// The first choir had no choice to make, so there's nothing to pick it for.
 view Badge(choir: Choir) {
   <span class="choir-{choir} {conductor.presence_of(choir).name}">
-    if choir == 0 {
-      <span class="numeral">{numeral(choir)}</span>
-    } else {
-      <button
-        class="numeral"
-        aria-label="Choir {numeral(choir)}"
-        aria-pressed={spotlight.picked == choir}
-        on.click={spotlight.toggle(choir)}
-      >
-        {numeral(choir)}
-      </button>
-    }
+    <button
+      class="numeral"
+      aria-label="Choir {numeral(choir)}"
+      aria-pressed={spotlight.picked == choir}
+      on.click={spotlight.toggle(choir)}
+    >
+      {numeral(choir)}
+    </button>
   </span>
 }

@@ -1,6 +1,6 @@
-import test_tabs { css, open_tab, wait }
+import test_tabs { BrowserTab, css, open_tab, wait }
 import ./entrances { Tune }
-import ./geometry { notes_path }
+import ./geometry { line_path, notes_path }
 import ./page_helpers { draw, has_style }
 import ./scale { Scale }
 import ./songbook { Song }
@@ -110,4 +110,29 @@ test "the arrow keys visit every entrance on the map, and no other" {
   }
 
   expect seen == Set.of(Round(tune).ranking(choir).map(trial => "{trial_words(trial)}."))
+}
+
+fn picked_choirs(tab: BrowserTab) -> List<Text> { tab.texts(css(".numeral[aria-pressed=true]")) }
+
+test "choir I stands out when it's picked, and the map behaves as if none were" {
+  set_time_limit(120s)
+  tab = open_tab("/")
+  tab.click("Choir IV")
+  tab.click("Choir I")
+  expect picked_choirs(tab) == ["I"] and tab.count(css(".copies.behind")) == 1
+  expect tab.attribute(css(".marked.choir-0 > path"), "d")
+    == line_path(Song.evensong.tune().melody, 0.0)
+  expect tab.count(css(".marked")) == 1 and tab.count(css(".clash")) == 0
+  expect tab.is_visible("Choir II tried 105 ways in")
+
+  tab.press_in("Choir VIII", "tab")
+  tab.press("left")
+  expect tab.texts(css(".verdict")) == ["4 beats later, 2 steps up: 7 clashes."]
+  expect tab.count(css(".marked.choir-1 .clash")) == 7
+
+  tab.click("Sing")
+  wait(31s)
+  expect tab.is_visible("Choir VIII tried 63 ways in")
+  tab.click("Choir I")
+  expect picked_choirs(tab) == [] and tab.count(css(".marked, .behind")) == 0
 }

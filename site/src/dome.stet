@@ -83,13 +83,20 @@ view Ceiling() {
     on.keydown={keyboard.press_on_ceiling(event)}
     on.keydown.escape={studio.cancel_stroke()}
   >
-    <g class="copies" class.behind={studio.stroke is not none or spotlight.marked is not none}>
+    <g
+      class="copies"
+      class.behind={studio.stroke is not none or spotlight.picked is not none or spotlight.marked is not none}
+    >
       if not studio.tune.melody.is_silent() {
         for choir in reverse 1..choir_count {
           <Line melody={studio.tune.melody} choir={choir} entrance={studio.round.entrances[choir]}/>
         }
       }
     </g>
+    // This goes under the gold line, so that it doesn't hide the hearts.
+    if spotlight.picked == 0 and studio.stroke is none {
+      <MarkedLine round={studio.round} choir={0} entrance={lead}/>
+    }
     if sweetener.fall is some(fall) { <path class="vacated" d={notes_path(fall.vacated, 0.0)}/> }
     <Line melody={studio.preview.tune.melody} choir={0} entrance={lead}/>
     <KeptMarks sketch={studio.preview}/>

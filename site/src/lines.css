@@ -19,5 +19,6 @@ path { fill: none; stroke: var(--tone); stroke-linecap: round }
 .kept { fill: white; stroke: var(--night); stroke-width: 5; stroke-linejoin: round; paint-order: stroke }
 
 .marked > path { stroke-width: 7 }
+.marked.choir-0 > path { stroke: white; stroke-width: 17 }
 .clash circle { fill: #e23a4b; stroke: var(--night); stroke-width: 2 }
 .clash text { fill: white; font-size: 15px; font-weight: 700; text-anchor: middle }

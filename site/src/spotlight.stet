@@ -1,4 +1,4 @@
-// Which choir's choice of entrance the page is explaining.
+// Which choir is picked, and whose choice of entrance the page is explaining.
 import ./conductor
 import ./entrances { Entrance }
 import ./round { Choir }
@@ -9,8 +9,11 @@ import ./studio
 pub var picked: Choir? = none
 var pointed: Entrance? = none
 
+// The first choir had no entrance to choose, so there's nothing to explain when it's picked.
+live chooser: Choir? = if @picked == 0 { none } else { @picked }
+
 // Until one is picked, it's the choir that's about to enter, or else the last that did.
-pub live choir: Choir = @picked else upcoming_choir()
+pub live choir: Choir = @chooser else upcoming_choir()
 pub live ranking = studio.round.ranking(@choir)
 pub live pointed_trial = @ranking.first_where(trial => trial.entrance == @pointed)
 
@@ -18,7 +21,7 @@ pub live pointed_trial = @ranking.first_where(trial => trial.entrance == @pointe
 pub live marked: Entrance? = if @pointed_trial is some(trial) {
   trial.entrance
 } else {
-  @picked.map(it => studio.round.entrances[it])
+  @chooser.map(it => studio.round.entrances[it])
 }
 
 fn upcoming_choir() -> Choir {
