@@ -28,7 +28,9 @@ pub view Choirs() {
       if studio.tune.melody.is_silent() {
         <p class="muted">"Draw a line, and each choir will look for its way in."</p>
       } else {
-        <p class="muted">"Each is measured from the first. Pick a choir to see how it chose."</p>
+        <p class="muted">
+          "Each is measured from the first. Pick a choir to hear it sing out, and see how it chose."
+        </p>
         <ChoirTable/>
       }
     </div>

@@ -1,7 +1,7 @@
-import test_tabs { BrowserTab, css, open_tab, wait }
+import test_tabs { css, open_tab, wait }
 import ./entrances { Tune }
 import ./geometry { line_path, notes_path }
-import ./page_helpers { draw, has_style }
+import ./page_helpers { draw, has_style, picked_choirs }
 import ./scale { Scale }
 import ./songbook { Song }
 import ./words { trial_words }
@@ -111,8 +111,6 @@ test "the arrow keys visit every entrance on the map, and no other" {
 
   expect seen == Set.of(Round(tune).ranking(choir).map(trial => "{trial_words(trial)}."))
 }
-
-fn picked_choirs(tab: BrowserTab) -> List<Text> { tab.texts(css(".numeral[aria-pressed=true]")) }
 
 test "choir I stands out when it's picked, and the map behaves as if none were" {
   set_time_limit(120s)

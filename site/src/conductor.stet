@@ -4,6 +4,7 @@ import ./performance { ChoirCount }
 import ./playhead { Plan, Playhead, Tempo }
 import ./round { Choir, choir_count }
 import ./speaker
+import ./spotlight
 import ./studio
 import ./vowels { samples_in }
 
@@ -12,7 +13,7 @@ pub live tick_seconds = 60.0 / F64(@tempo * ticks_per_beat)
 
 pub var choirs_wanted: ChoirCount = choir_count
 
-live plan = Plan { round: studio.round, choirs: @choirs_wanted, tempo: @tempo }
+live plan = Plan { round: studio.round, choirs: @choirs_wanted, tempo: @tempo, picked: spotlight.picked }
 
 // There's a performance from the first note on, and it's kept through a pause.
 pub var playhead: Playhead? = none
@@ -84,7 +85,7 @@ const shortest_wait = 10ms
 action keep_time() {
   restart if running
 
-  // The player is always given the latest line, number of choirs and tempo.
+  // The player is always given the latest line, number of choirs, tempo and pick.
   claim before speaker.tell(order) { order is :sing(given) and given.plan == @plan }
 
   // It's first told to sing from the start of the beat where the round stopped.

@@ -94,3 +94,10 @@ test "the saved file has the line as it's now drawn, and not the one that was pa
   tab.press_in(css("#ceiling"), "up")
   expect has_pitch(both_ears(samples_of(save(tab)))[..16_000], 70)
 }
+
+test "the saved file is the same with a choir picked" with test_tabs {
+  set_time_limit(120s)
+  (plain, picking) = (open_tab("/"), open_tab("/"))
+  picking.click("Choir VI")
+  expect save(picking) == save(plain)
+}
