@@ -13,7 +13,12 @@ pub live tick_seconds = 60.0 / F64(@tempo * ticks_per_beat)
 
 pub var choirs_wanted: ChoirCount = choir_count
 
-live plan = Plan { round: studio.round, choirs: @choirs_wanted, tempo: @tempo, picked: spotlight.picked }
+live plan = Plan {
+  round: studio.round,
+  choirs: @choirs_wanted,
+  tempo: @tempo,
+  picked: spotlight.picked,
+}
 
 // There's a performance from the first note on, and it's kept through a pause.
 pub var playhead: Playhead? = none
@@ -87,6 +92,9 @@ action keep_time() {
 
   // The player is always given the latest line, number of choirs, tempo and pick.
   claim before speaker.tell(order) { order is :sing(given) and given.plan == @plan }
+  claim before speaker.tell(order) {
+    order is :sing(given) and given.plan.picked == spotlight.picked
+  }
 
   // It's first told to sing from the start of the beat where the round stopped.
   claim before speaker.tell(order) {

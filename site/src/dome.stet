@@ -85,7 +85,9 @@ view Ceiling() {
   >
     <g
       class="copies"
-      class.behind={studio.stroke is not none or spotlight.picked is not none or spotlight.marked is not none}
+      class.behind={
+        studio.stroke is not none or spotlight.picked is not none or spotlight.marked is not none
+      }
     >
       if not studio.tune.melody.is_silent() {
         for choir in reverse 1..choir_count {

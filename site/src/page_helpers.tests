@@ -28,7 +28,9 @@ pub fn kept_marks(tab: BrowserTab) -> List<Int> {
   })
 }
 
-pub fn picked_choirs(tab: BrowserTab) -> List<Text> { tab.texts(css(".numeral[aria-pressed=true]")) }
+pub fn picked_choirs(tab: BrowserTab) -> List<Text> {
+  tab.texts(css(".numeral[aria-pressed=true]"))
+}
 
 pub fn has_style(tab: BrowserTab, selector: Str, style: Str) -> Bool {
   (tab.attribute(css(selector), "style") else "").contains(style)

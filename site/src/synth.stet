@@ -38,6 +38,30 @@ pub proof fn no_cue_is_too_loud(cue: Cue) {
   claim F64(cue.chord.count(tone => tone is not none)) * voice_power(cue.choirs) <= 0.029
 }
 
+proof fn shares_fit(choirs: ChoirCount, picked: Choir, other: Choir, louder: Int, softer: Int) {
+  require other != picked and 0 <= louder <= 5 and (picked < choirs or louder == 0)
+  require 0 <= softer <= 5 * choirs - if picked < choirs { 5 } else { 0 }
+
+  claim (
+    F64(louder) * emphasis(picked, choirs, picked) + F64(softer) * emphasis(other, choirs, picked)
+  ) * voice_power(choirs) <= 0.029
+}
+
+// No cue is too loud with a choir picked either, whichever of the voices are resting.
+pub proof fn no_pick_is_too_loud(cue: Cue, picked: Choir, other: Choir) {
+  require other != picked
+
+  spec louder = cue.chord[5 * picked..5 * picked + 5].count(tone => tone is not none)
+  spec softer = cue.chord.count(tone => tone is not none) - louder
+  spec shares = F64(louder) * emphasis(picked, cue.choirs, picked)
+    + F64(softer) * emphasis(other, cue.choirs, picked)
+  claim shares * voice_power(cue.choirs) <= 0.029
+
+  prove 0 <= louder <= 5 and (picked < cue.choirs or louder == 0)
+  prove 0 <= softer <= 5 * cue.choirs - if picked < cue.choirs { 5 } else { 0 }
+  shares_fit(cue.choirs, picked, other, louder, softer)
+}
+
 // A pick moves the fader, and not the singer's own level. A singer stops wavering once it has died
 // away, so a louder one would stop later, and come back with a different wave.
 data Seat { singer: Singer, fader: Fader, balance: Stereo }
@@ -45,11 +69,13 @@ data Seat { singer: Singer, fader: Fader, balance: Stereo }
 pub type Synth { waves: Waves, seats: List<Seat>, hall: Hall, limiter: Limiter }
   claim @seats.size == 40
 
-// Each singer aims at its own tone's pitch, with its share of the power, or else at silence.
+// Each singer aims at its own tone's pitch, with its share of the power, or else at silence. Only
+// its fader depends on the pick.
 pub spec fn Synth.is_singing(self, cue: Cue) -> Bool {
   every voice, seat in @seats {
     (pitch, level) = seat.singer.aim()
-    match cue.chord[voice] {
+    gain = emphasis(voice / 5, cue.choirs, cue.picked).sqrt()
+    identical(seat.fader.wanted_gain, gain) and match cue.chord[voice] {
       some(tone) => pitch == F64(tone.pitch) and identical(level, voice_power(cue.choirs).sqrt())
       none => level == 0.0
     }
@@ -91,6 +117,7 @@ pub fn Synth.begin(edit self, cue: Cue) {
 pub fn Synth.next_frame(edit self) -> Stereo {
   claim every voice, seat in @seats {
     identical(seat.singer.aim(), (old @seats)[voice].singer.aim())
+      and identical(seat.fader.wanted_gain, (old @seats)[voice].fader.wanted_gain)
   }
 
   claim result.left.abs() <= ceiling and result.right.abs() <= ceiling

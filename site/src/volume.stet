@@ -26,11 +26,25 @@ const picked_weight = 4
 // What a pick multiplies this choir's power by. The picked choir gains just what the others give
 // up, and those that are resting count too, so that the balance holds still.
 pub fn emphasis(choir: Choir, choirs: ChoirCount, picked: Choir?) -> F64 {
+  claim if picked is none or choirs == 1 { result == 1.0 }
+  claim if picked is some(chosen) and chosen >= choirs { result == 1.0 }
+
+  // A pick never drowns a choir out, nor makes a singer louder than those who open the round alone.
+  claim result >= 0.39 and result * voice_power(choirs) <= voice_power(1)
+
   chosen = picked else return 1.0
   if chosen >= choirs or choirs == 1 { return 1.0 }
 
-  weight = if choir == chosen { picked_weight } else { 1 }
-  F64(weight * choirs) / F64(picked_weight + choirs - 1)
+  softer = F64(choirs) / F64(picked_weight + choirs - 1)
+  if choir == chosen { F64(picked_weight) * softer } else { softer }
+}
+
+// Every other choir has a quarter of the picked one's power, so they're equal to one another.
+pub proof fn the_picked_choir_sings_out(picked: Choir, other: Choir, choirs: ChoirCount) {
+  require picked < choirs and other < choirs and other != picked
+
+  claim emphasis(picked, choirs, picked) >= 1.5
+  claim emphasis(picked, choirs, picked) == 4.0 * emphasis(other, choirs, picked)
 }
 
 const fade_samples = 0.045 * F64(sample_rate)
@@ -43,6 +57,13 @@ pub fn Fader.new(gain: F64) -> Fader { Fader { gain, wanted_gain: gain } }
 pub fn Fader.move_to(edit self, gain: F64) { @wanted_gain = gain }
 
 pub fn Fader.apply(edit self, sample: F64) -> F64 {
+  claim identical(@wanted_gain, old @wanted_gain)
+
+  // One that's left at 1 makes no difference to the sound.
+  claim if old @gain == 1.0 and @wanted_gain == 1.0 and sample.is_finite() {
+    @gain == 1.0 and result == sample
+  }
+
   gap = @wanted_gain - @gain
 
   // Rounding would leave it a hair short for ever.
