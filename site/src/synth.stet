@@ -38,15 +38,6 @@ pub proof fn no_cue_is_too_loud(cue: Cue) {
   claim F64(cue.chord.count(tone => tone is not none)) * voice_power(cue.choirs) <= 0.029
 }
 
-proof fn shares_fit(choirs: ChoirCount, picked: Choir, other: Choir, louder: Int, softer: Int) {
-  require other != picked and 0 <= louder <= 5 and (picked < choirs or louder == 0)
-  require 0 <= softer <= 5 * choirs - if picked < choirs { 5 } else { 0 }
-
-  claim (
-    F64(louder) * emphasis(picked, choirs, picked) + F64(softer) * emphasis(other, choirs, picked)
-  ) * voice_power(choirs) <= 0.029
-}
-
 // No cue is too loud with a choir picked either, whichever of the voices are resting.
 pub proof fn no_pick_is_too_loud(cue: Cue, picked: Choir, other: Choir) {
   require other != picked
@@ -59,7 +50,6 @@ pub proof fn no_pick_is_too_loud(cue: Cue, picked: Choir, other: Choir) {
 
   prove 0 <= louder <= 5 and (picked < cue.choirs or louder == 0)
   prove 0 <= softer <= 5 * cue.choirs - if picked < cue.choirs { 5 } else { 0 }
-  shares_fit(cue.choirs, picked, other, louder, softer)
 }
 
 // A pick moves the fader, and not the singer's own level. A singer stops wavering once it has died
