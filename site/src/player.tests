@@ -1,3 +1,5 @@
+import codec
+import sha256
 import ./helpers { tune_of }
 import ./performance { ChoirCount }
 import ./playhead { Plan, Tempo }
@@ -198,4 +200,16 @@ test "after a pause, the pick is the latest one, from the first note" {
   cut_short.plan = by_turns(2)
   _ = player.obey(:sing(cut_short))
   expect player.playhead?.picked == 2
+}
+
+// All forty have joined after 30 seconds. The digest was taken before a pick could be heard, so it
+// has to be taken again if the singers or the hall are meant to sound different.
+test "with no choir picked, the round sounds just as it always has" {
+  set_time_limit(120s)
+  var player = start(opening_tune()), bytes = List<u8>()
+  for sample in listen(edit player, 34.0) {
+    bytes.put_le16(u16.wrap((sample * 16_000.0).round().to_int_clamped()))
+  }
+
+  expect codec.hex(sha256.sha256(bytes)[..8]) == "0970dc8fcf3ad8bb"
 }

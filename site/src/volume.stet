@@ -64,10 +64,13 @@ pub fn Fader.apply(edit self, sample: F64) -> F64 {
     @gain == 1.0 and result == sample
   }
 
-  gap = @wanted_gain - @gain
+  if @gain != @wanted_gain {
+    gap = @wanted_gain - @gain
 
-  // Rounding would leave it a hair short for ever.
-  @gain = if gap.abs() < 1e-6 { @wanted_gain } else { @gain + gap / fade_samples }
+    // Rounding would leave it a hair short for ever.
+    @gain = if gap.abs() < 1e-6 { @wanted_gain } else { @gain + gap / fade_samples }
+  }
+
   @gain * sample
 }
 
