@@ -20,8 +20,8 @@ export const bugs = [
     to: "record(round, min(choirs, 1), seconds)" },
   { title: "the player cues the first note again and again",
     file: "player.stet", caughtBy: ["prove"],
-    from: "@synth.begin(Cue(playhead.performance))",
-    to: "@synth.begin(Cue(Playhead(playhead.plan).performance))" },
+    from: "@synth.begin(Cue(playhead.performance,",
+    to: "@synth.begin(Cue(Playhead(playhead.plan).performance," },
   { title: "the playhead ignores a new tempo",
     file: "playhead.stet", caughtBy: ["prove", "playhead.tests"],
     from: "  @tempo = @plan.tempo\n",
@@ -77,8 +77,8 @@ export const bugs = [
     to: "\"{100 - harshness}%\"" },
   { title: "a live cue shares the power among one choir",
     file: "synth.stet", caughtBy: ["prove"],
-    from: "choirs: performance.choirs_singing }",
-    to: "choirs: 1 }" },
+    from: "choirs: performance.choirs_singing,",
+    to: "choirs: 1," },
   { title: "a redrawn line is never sung",
     file: "conductor.stet", caughtBy: ["prove", "interrupt.mjs"],
     from: "    guess.plan = @plan\n",
@@ -231,6 +231,36 @@ export const bugs = [
     file: "studio.stet", caughtBy: ["studio.tests"],
     from: "it = Sketch(next)",
     to: "it = Sketch.parse(next, it.kept_spelling()) else Sketch(next)" },
+
+  // In picking a choir.
+  { title: "a pick gives four times the level, and not the power",
+    file: "synth.stet", caughtBy: ["prove", "synth.tests"],
+    from: "choir_of(voice), cue.choirs, cue.picked).sqrt()",
+    to: "choir_of(voice), cue.choirs, cue.picked)" },
+  { title: "a pick adds power, and takes none from the others",
+    file: "volume.stet", caughtBy: ["prove", "synth.tests"],
+    from: "F64(picked_weight + choirs - 1)",
+    to: "F64(choirs)" },
+  { title: "a pick counts before its choir has joined",
+    file: "volume.stet", caughtBy: ["prove", "player.tests"],
+    from: "if chosen >= choirs or",
+    to: "if chosen > choirs or" },
+  { title: "a pick clicks",
+    file: "synth.stet", caughtBy: ["synth.tests"],
+    from: "if seat.singer.is_silent() {",
+    to: "if seat.singer.is_silent() or gain > 1.0 {" },
+  { title: "a pick is heard in the middle of a beat",
+    file: "playhead.stet", caughtBy: ["prove", "player.tests"],
+    from: "if @performance.is_on_beat() { @picked = @plan.picked }",
+    to: "@picked = @plan.picked" },
+  { title: "a pick never reaches the player",
+    file: "conductor.stet", caughtBy: ["prove", "pick.mjs"],
+    from: "picked: spotlight.picked",
+    to: "picked: spotlight.picked.map(_ => 7)" },
+  { title: "a pick of choir I takes over the map",
+    file: "spotlight.stet", caughtBy: ["choirs.tests"],
+    from: "Choir = @chooser else",
+    to: "Choir = @picked else" },
 
   // In the styles.
   { title: "the beam makes scroll bars",
