@@ -29,6 +29,8 @@ synthesizer can't be loaded, and tries again at the next Sing.
 - **The picked choir is turned up and the others down,** so that each of its singers has four times
   the power (6 dB more) of any other, and all together have what they had before. The balance goes
   by how many choirs have joined, whether or not they're resting. Nothing else in the sound changes.
+  Voices in unison swell and fade against each other, as they always have, so a single beat may
+  measure a fifth more or less than that.
 - **The sound is as if none were picked** until that choir has joined, while it's the only one that
   has, and once the Choirs slider has sent it away.
 - **Picking, unpicking or picking another** fades in from the next whole beat, and neither starts nor
@@ -101,7 +103,10 @@ Nothing proves that file right, so it's the one to read.
 | Every voice sings the same steps and lengths, shifted as a whole | Each voice that has joined is given the line's own notes and rests, half beat for half beat, at one delay, one shift and one octave, until the line or the mood is changed (voices.stet, performance.stet). One half beat of those notes is a *cue*. At every sample, each singer aims at its own pitch in the current cue, or at silence, and all are silent once the player is told to stop (player.stet, synth.stet, app.stet). Resuming skips nothing, and repeats at most the beat that was cut short (playhead.stet). Each order to sing has the latest line, and the first resumes from where the page has the round (conductor.stet) | Turning a stroke into steps. That each change or pause reaches the audio thread promptly. That the page waits for the sound to begin, and learns where it stopped. That a singer's sound has the pitch that it aims at, even in the shortest note |
 | Each new choir takes the available entrance with the fewest clashes | No available entrance has fewer clashes than the one chosen, whether they're counted between choirs (round.stet) or among the pitches that their voices are given (harmony.stet). No two choirs share a delay, and none clashes with itself. The ranking has every available entrance, in order (entrances.stet) | How ties go, which is compared with a plain search |
 | All entrances fall on whole beats | Choirs join, leave and take up a new line only on a whole beat, and the next one joins just when its copy begins (performance.stet, playhead.stet). All forty voices take up a cue on the same sample (synth.stet). The sound begins on a whole beat, and no later order to sing can move it. Counted in samples, each half beat lasts as long as its tempo says, and none is skipped or repeated (playhead.stet, player.stet) | That the browser goes on playing those samples while the page is stalled |
-| Adding voices never overloads the volume | Every sample that the synthesizer puts out is under full scale, because it ends in a limiter, which checks each one at run time. In any cue, live or saved, the voices' shares of power add up to no more than a fixed amount, and each singer aims at its share (synth.stet) | That a singer's sound has that power. That the choir is loud enough, and that on three sample lines it never needs the limiter. On some other lines, that does catch a few peaks |
+| Adding voices never overloads the volume | Every sample that the synthesizer puts out is under full scale, because it ends in a limiter, which checks each one at run time. In any cue, live or saved, with any choir picked or none, the voices' shares of power add up to no more than a fixed amount, and each singer aims at its share (synth.stet) | That a singer's sound has that power. That the choir is loud enough, and that on three sample lines it never needs the limiter with no pick. On some other lines, that does catch a few peaks, and a pick can raise them by about a tenth |
+| The picked choir sings out | Once it and another have joined, its share of the power is at least half as much again as it was, and just four times that of each other choir (volume.stet). Each singer's fader aims at its choir's share, whoever is resting (synth.stet). Each order to sing has the latest pick, and the player takes that up on the next whole beat (conductor.stet, player.stet, playhead.stet) | That the faders get there, with no click, and that the sound then has that power |
+| Picking changes only how loud the choirs are | All that's proved of the notes and their times, in the first and third rows, holds whatever is picked | That each singer's wave is the same one, turned up or down |
+| With no choir picked, the round sounds as it did | Every fader aims at 1 if no choir is picked, if that one hasn't joined or if only one is singing, and a fader that stays at 1 changes no sample (volume.stet, synth.stet) | That the faders begin at 1 and come back to it. That Evensong sounds as it did before, which is checked by a digest. That Save audio ignores the pick |
 | Sweeten never makes it worse | Either the line that it works out is the same, or that line's total is lower, for the mood and the number of choirs that it was given (sweetening.stet). A total is the sum of those choirs' clashes (round.stet) | That it finds a lower total when a move would give one, takes the best move and breaks ties as it should, which is compared with a plain search. That the page asks about the present line, and drops a late answer. How long it takes |
 | It's still my line | In the line that Sweeten works out, no half beat has moved by more than a step, and rests and kept half beats are as they were. No note is split, no two that touch have changed places, and every climb still climbs and every descent still descends (sweetening.stet). A redraw frees just the half beats that it changes, and keeping changes no note (sketch.stet) | Which half beats a tap keeps. That the page puts the answer in place as one change |
 
@@ -121,6 +126,9 @@ the picture. They go by the sound's own clock, so a busy machine doesn't fail th
 reason, they wouldn't notice a device that's too slow for the synthesizer itself. If the machine is
 too busy to press a button on time or to watch, the last two try again, and then report a skip.
 
+test/pick.mjs picks choirs there, and compares each performance with one that has no pick. It too
+reports a skip if it can't press in time. player.tests measures the balance, without the echo.
+
 test/sweeten.mjs presses Sweeten there, and listens as the choirs take up its answer. It also times
 that answer, by the best of up to three tries, and reports a skip if it's late with no core to spare.
 The hardest line that a search found took 1.2 seconds on the machine where this was written, so a
@@ -128,7 +136,7 @@ processor that's three times slower could miss the limit.
 
     stet prove --thorough
     stet test --thorough --scripts
-    slow/plant_bugs.mjs    # plants each bug of slow/bugs.mjs, and sees it caught (twenty minutes)
+    slow/plant_bugs.mjs    # plants each bug of slow/bugs.mjs, and sees it caught (half an hour)
     stet build && SITE=site/tmp/site slow/draw_for_a_minute.mjs
 
 ## The code
