@@ -29,8 +29,8 @@ synthesizer can't be loaded, and tries again at the next Sing.
 - **The picked choir is turned up and the others down,** so that each of its singers has four times
   the power (6 dB more) of any other, and all together have what they had before. The balance goes
   by how many choirs have joined, whether or not they're resting. Nothing else in the sound changes.
-  Voices in unison swell and fade against each other, as they always have, so a single beat may
-  measure a fifth more or less than that.
+  Voices in unison swell and fade against each other, as they always have, so in any one beat the
+  ratio that's measured can be well above or below four.
 - **The sound is as if none were picked** until that choir has joined, while it's the only one that
   has, and once the Choirs slider has sent it away.
 - **Picking, unpicking or picking another** fades in from the next whole beat, and neither starts nor
