@@ -94,29 +94,37 @@ The browser's audio thread counts out the round by itself, and the picture follo
 
 ## The rules that it keeps
 
-A proof holds for every line and mood, in calls that return. The claims take the meaning of a pitch,
-a clash, an available entrance and a climb from theory.stet, which shares no function with the code.
-Nothing proves that file right, so it's the one to read.
+The proofs cover every line and mood. Most are about what each synthesized singer is told to sing,
+and when. For all the rules, these three things are only tested:
+
+- **The sound itself:** that each singer reaches the pitch and the volume that it's told to, even in
+  the shortest note, and does so with no click.
+- **The page:** that a stroke, a tap or a button makes the right change, and that the page shows the
+  right thing at the right time. Undo and links are only tested too.
+- **The way from the page to the synthesizer:** that a change, a pick or a pause gets there, as it
+  was made and promptly. Also that the page waits for the sound to begin, and learns where it stopped.
 
 | Rule | Proved | Only tested |
 |-|-|-|
-| Every voice sings the same steps and lengths, shifted as a whole | Each voice that has joined is given the line's own notes and rests, half beat for half beat, at one delay, one shift and one octave, until the line or the mood is changed (voices.stet, performance.stet). One half beat of those notes is a *cue*. At every sample, each singer aims at its own pitch in the current cue, or at silence, and all are silent once the player is told to stop (player.stet, synth.stet, app.stet). Resuming skips nothing, and repeats at most the beat that was cut short (playhead.stet). Each order to sing has the latest line, and the first resumes from where the page has the round (conductor.stet) | Turning a stroke into steps. That each change or pause reaches the audio thread promptly. That the page waits for the sound to begin, and learns where it stopped. That a singer's sound has the pitch that it aims at, even in the shortest note |
-| Each new choir takes the available entrance with the fewest clashes | No available entrance has fewer clashes than the one chosen, whether they're counted between choirs (round.stet) or among the pitches that their voices are given (harmony.stet). No two choirs share a delay, and none clashes with itself. The ranking has every available entrance, in order (entrances.stet) | How ties go, which is compared with a plain search |
-| All entrances fall on whole beats | Choirs join, leave and take up a new line only on a whole beat, and the next one joins just when its copy begins (performance.stet, playhead.stet). All forty voices take up a cue on the same sample (synth.stet). The sound begins on a whole beat, and no later order to sing can move it. Counted in samples, each half beat lasts as long as its tempo says, and none is skipped or repeated (playhead.stet, player.stet) | That the browser goes on playing those samples while the page is stalled |
-| Adding voices never overloads the volume | Every sample that the synthesizer puts out is under full scale, because it ends in a limiter, which checks each one at run time. In any cue, live or saved, with any choir picked or none, the voices' shares of power add up to no more than a fixed amount, and each singer aims at its share (synth.stet) | That a singer's sound has that power. That the choir is loud enough, and that on three sample lines it never needs the limiter with no pick. On some other lines, that does catch a few peaks, and a pick can raise them by about a tenth |
-| The picked choir sings out | Once it and another have joined, its share of the power is at least half as much again as it was, and just four times that of each other choir (volume.stet). Each singer's fader aims at its choir's share, whoever is resting (synth.stet). Each order to sing has the latest pick, and the player takes that up on the next whole beat (conductor.stet, player.stet, playhead.stet) | That the faders get there, with no click, and that the sound then has that power |
-| Picking changes only how loud the choirs are | All that's proved of the notes and their times, in the first and third rows, holds whatever is picked | That each singer's wave is the same one, turned up or down |
-| With no choir picked, the round sounds as it did | Every fader aims at 1 if no choir is picked, if that one hasn't joined or if only one is singing, and a fader that stays at 1 changes no sample (volume.stet, synth.stet) | That the faders begin at 1 and come back to it. That Evensong sounds as it did before, which is checked by a digest. That Save audio ignores the pick |
-| Sweeten never makes it worse | Either the line that it works out is the same, or that line's total is lower, for the mood and the number of choirs that it was given (sweetening.stet). A total is the sum of those choirs' clashes (round.stet) | That it finds a lower total when a move would give one, takes the best move and breaks ties as it should, which is compared with a plain search. That the page asks about the present line, and drops a late answer. How long it takes |
-| It's still my line | In the line that Sweeten works out, no half beat has moved by more than a step, and rests and kept half beats are as they were. No note is split, no two that touch have changed places, and every climb still climbs and every descent still descends (sweetening.stet). A redraw frees just the half beats that it changes, and keeping changes no note (sketch.stet) | Which half beats a tap keeps. That the page puts the answer in place as one change |
+| Every voice sings the same steps and lengths, shifted as a whole | Each voice that has joined is told to sing the line's own notes and rests, at one delay, shift and octave, until the line or the mood changes. At a pause, all are told to be silent. Going on from it skips nothing, and repeats at most the beat that was cut short (voices.stet, performance.stet, playhead.stet, player.stet, synth.stet) | |
+| Each new choir takes the available entrance with the fewest clashes | No available entrance clashes less with the earlier choirs, whether that's counted by choirs or by voices. No two choirs share a delay, and none clashes with itself. The ranking has every available entrance, in order (round.stet, harmony.stet, entrances.stet) | How ties go |
+| All entrances fall on whole beats | The singing begins on a whole beat. At a steady tempo, no half beat is late, skipped or repeated. Choirs join, leave and take up a new line only on a whole beat, and each joins just when its copy begins. All forty voices move on together (performance.stet, playhead.stet, player.stet, synth.stet) | That the beat holds at the moment when the tempo changes. That the browser plays on while the page is stalled |
+| Adding voices never overloads the volume | No sample from the synthesizer overloads, because a limiter checks each one as it's played. The voices' shares of the power never add up to more than a fixed amount, live or saved, with a pick or without (synth.stet, volume.stet) | That the choir is loud enough. That three sample lines don't need the limiter with no pick. It does catch a few peaks on other lines, and a pick can raise the peaks by about a tenth |
+| The picked choir sings out | Once it and another have joined, its share of the power is exactly four times that of each other choir, and at least one and a half times what it would be with no pick. Rests don't change the shares. The synthesizer takes up a pick on the next whole beat (volume.stet, synth.stet, playhead.stet, player.stet) | That all together have the power that they had before |
+| Picking changes only how loud the choirs are | All that's proved above of the notes and their times holds whatever is picked | That each singer's sound is otherwise the same |
+| With no choir picked, the round sounds as it did | No singer is told to sing louder or softer for a pick if there's none, if that choir hasn't joined, or if it's the only one that has (volume.stet, synth.stet) | That Evensong sounds as it did before picks could be heard. That unpicking leaves no trace. That Save audio ignores the pick |
+| Sweeten never makes it worse | Its answer is either the same line or one with a lower total, for the mood and the number of choirs that it was asked about (sweetening.stet, round.stet) | That it finds a lower total when a move would give one, takes the best move and breaks ties as it should. That a late answer is dropped. How long it takes |
+| It's still my line | Sweeten moves no half beat by more than a step, and changes no rest and nothing that's kept. No note is split, no two that touch change places, and every climb still climbs and every descent still descends. The line ends at the top of the dome, so a note that's held across it counts as two, which may part. A redraw frees just the half beats that it changes, and keeping changes no note (sweetening.stet, sketch.stet) | |
 
-- **The WAV file.** It's proved that its score gives each voice its own part or silence, and nothing
-  to a choir that isn't wanted (recording.stet). That no note or choir is left out is only tested,
-  as are the file's sound and format.
-- **Panics.** Arranging a round and finding a voice's note are proved never to panic, and every such
-  note is in the singers' range. That nothing else panics is only tested.
-- **The page.** What it shows, and when, is only tested, as are undo and links. The conductor's proof
-  assumes Stet's experimental model of a page's vars.
+- **The WAV file.** It's proved that each voice is given its own part or silence, and that a choir
+  that isn't wanted is given nothing (recording.stet). That no note or choir is left out is only
+  tested, as are the file's sound and format.
+- **Panics.** It's proved that arranging a round and finding a voice's note never panic, and that
+  every such note is in the singers' range. That nothing else panics or hangs is only tested, and the
+  rules above say nothing about code that does.
+- **What the proofs take on trust.** theory.stet says what a pitch, a clash, an available entrance
+  and a climb are. It shares no function with the code, but nothing proves it right, so it's the file
+  to read. The claims in conductor.stet rely on Stet's experimental model of a page.
 
 test/listen.mjs plays the built site in Chromium, and measures its pitch, timing and level. It
 follows the notes of only the first choir. No test says that it sounds beautiful.
