@@ -49,3 +49,54 @@ in the player. Nothing was heard by ear, and the phone was emulated.
   7.5 seconds to save.
 - Damaged and odd links, five small screens, a second finger, a stroke let go outside the dome, and
   reaching every control by Tab.
+
+## 2027-01-08, a second review, at 7f25ac7
+
+The code is the same as above, so that review's bug and questions still stand. This one looked
+elsewhere, and found one more small bug. None was found in the sound or in what's saved.
+
+### The bug: Escape doesn't abandon a stroke that's drawn with a finger
+
+- **Input.** Open the page on a touch screen that has a keyboard, as some laptops do. Drag a finger
+  along the highest ring from half beat 3 to half beat 9, press Escape, and then lift the finger.
+- **The right answer.** The line is still Evensong, and nothing starts to sing. README.md says
+  "Escape or Undo abandons a stroke", and that's what happens with a mouse or a pen.
+- **What it did.** It kept the stroke, as `33888888866666--44445577553333--`, and began to sing it.
+  Escape was also ignored after a tap on Sing, Clear or Draw, but it worked after a tap on the ceiling
+  itself. Ctrl+Z abandoned the stroke in all five cases.
+
+### For the owner to decide
+
+- **Should the page say that the synthesizer is still loading?** With its script held up for eight
+  seconds, the caption said "5 voices are singing" all that time, with no sound and no warning. Then
+  the round began properly. README.md says that the caption answers Sing at once, but someone on a
+  slow connection may think that their sound is broken.
+- **Should erasing the last note go back to Draw, as Clear does?** Open
+  `?line=55------------------------------` and erase its note. Erase stays chosen, and the caption says
+  "The ceiling is blank" and "Drag over the gold line to leave a silence", though there's no line.
+- **Do "Raise the note" and "Erase the note" mean the whole note?** On Evensong, with the keyboard's
+  cursor at half beat 2, Up turns `333` into `343`, and Backspace turns it into `3-3`. But K, which the
+  same list calls "Keep or free the note", keeps all three half beats.
+
+### What was tried
+
+All of it was in the built site in Chromium. Touch and the pen were emulated, and nothing was heard by
+ear.
+
+- The sound against a build from before the ticket. A minute of live singing with no pick, through a
+  new mood, tune, tempo and number of choirs, was the same in the left ear, sample for sample. Five
+  saved files, each made with a choir picked, were the same byte for byte. Each was also just as long
+  as a separate model said.
+- The beat through nine changes of tempo, which README.md says is only tested. Each of the five notes
+  that were timed began within 3 ms of when it was due.
+- Pointing at 432 squares of the map, in Ancient and Open. Each square, the line above the map and the
+  marks on the dome agreed with that model. Also the arrow keys, Home and End there, and picking by
+  Enter and Space.
+- Twelve minutes of singing at tempo 110, with a pick. The beam didn't drift from the sound's clock,
+  and the page's heap stayed near 4 MB.
+- Plain http, blocked storage, Pause while the synthesizer loads, sound that's suspended from outside,
+  and a drag as the first gesture while sound is still locked. Back and Forward between two edited
+  links, and pasting what Copy link gives.
+- Ctrl+Z after Clear, on a slider, with Caps Lock and on a Russian keyboard. A second mouse button
+  during a stroke, a broad fingertip next to Sing, forced colors and reduced motion.
+- `stet release`, in a scratch copy. It passed, without the scripts.
