@@ -1,7 +1,7 @@
-import test_tabs { css, open_tab, wait }
+import test_tabs { BrowserTab, css, open_tab, wait }
 import ./entrances { Tune }
 import ./geometry { line_path, notes_path }
-import ./page_helpers { draw, has_style, picked_choirs }
+import ./page_helpers { Hand, draw, has_style, open_for, picked_choirs, press_at }
 import ./scale { Scale }
 import ./songbook { Song }
 import ./words { trial_words }
@@ -24,6 +24,32 @@ test "the table and the dome show each choir's entrance" {
   expect has_style(tab, ".line.choir-3", "rotate: 225deg")
   expect tab.attribute(css(".line.choir-3 .notes"), "d")
     == notes_path(Song.evensong.tune().melody, -0.85)
+}
+
+// The headings are row 1.
+fn press_cell(tab: BrowserTab, hand: Hand, row: Int, words: Str) {
+  table = tab.bounding_box(css("table"))
+  cell = tab.bounding_box(css("tr[aria-rowindex='{row}'] > *", text: words))
+  (x, y) = (cell.x + cell.width / 2.0, cell.y + cell.height / 2.0)
+  press_at(tab, hand, css("table"), x - table.x, y - table.y)
+}
+
+test "a press on any of a choir's cells picks it or unpicks it, and one on a heading doesn't" {
+  set_time_limit(120s)
+  hand: Hand = each(:mouse, :finger)
+  tab = open_for(hand)
+  presses: List<(Int, Text, List<Text>)> = [
+    (5, "10 beats later", ["IV"]),
+    (7, "2 steps down", ["VI"]),
+    (7, "6", []),
+    (7, "VI", ["VI"]),
+    (1, "Enters", ["VI"]),
+    (2, "as drawn", ["I"]),
+  ]
+  for (row, words, picked) in presses {
+    press_cell(tab, hand, row, words)
+    expect picked_choirs(tab) == picked
+  }
 }
 
 test "picking a choir shows what it chose from, and marks its clashes" {

@@ -1,6 +1,29 @@
-import test_tabs { BrowserTab, css }
+import test_tabs { BrowserTab, css, open_blank_tab }
 import ./geometry { notes_path, point_at, radius_of }
 import ./helpers { tune_of }
+
+pub type Hand = mouse | finger
+
+// Opens a wide window for a mouse, or a phone for a finger.
+pub fn open_for(hand: Hand, address: Str = "/") -> BrowserTab {
+  tab = open_blank_tab()
+  if hand == :finger { tab.add_touch_screen() }
+  tab.resize(if hand == :finger { 390 } else { 1440 }, 800)
+  tab.visit(address)
+  tab
+}
+
+// Presses whatever is on top at this point of the target.
+pub fn press_at(tab: BrowserTab, hand: Hand, target: Str, x: F64, y: F64) {
+  if hand == :finger {
+    tab.finger_down(target, x, y)
+    tab.finger_up()
+  } else {
+    tab.point_at(target, x, y)
+    tab.pointer_down()
+    tab.pointer_up()
+  }
+}
 
 // Moves the pointer to the middle of a place, on a step's ring.
 pub fn point_to(tab: BrowserTab, place: Int, step: Int) {
