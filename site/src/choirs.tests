@@ -52,6 +52,31 @@ test "a press on any of a choir's cells picks it or unpicks it, and one on a hea
   }
 }
 
+// A row is pressed at points from one end to the other, near its top and its bottom by turns.
+test "a press anywhere in a row does what one on its numeral does, which also takes the focus" {
+  set_time_limit(120s)
+  (hand, choir) = (each(Hand.mouse, Hand.finger), each(0, 4, 7))
+  tab = open_for(hand)
+  row = css("tbody tr:nth-child({choir + 1})")
+  size = tab.bounding_box(row)
+  for along in 0..=9 {
+    tab.focus(css(".ranking"))
+    x = 2.0 + (size.width - 4.0) * F64(along) / 9.0
+    press_at(tab, hand, row, x, if along % 2 == 0 { 2.0 } else { size.height - 2.0 })
+    expect picked_choirs(tab).join("") == if along % 2 == 0 { numeral(choir) } else { "" }
+    expect tab.is_focused("Choir {numeral(choir)}")
+  }
+}
+
+test "each choir is one stop for Tab" {
+  tab = open_tab("/")
+  tab.focus("Choir I")
+  for choir in 1..8 {
+    tab.press("tab")
+    expect tab.is_focused("Choir {numeral(choir)}")
+  }
+}
+
 test "picking a choir shows what it chose from, and marks its clashes" {
   tab = open_tab("/")
   tab.click("Choir IV")
