@@ -34,7 +34,9 @@
 :is(.next, .waiting, .absent) .numeral { background: none; color: var(--tone) }
 .absent .numeral { border-color: transparent }
 
-/* The button covers its whole row. */
+/* The button covers its whole row. Stet's look shrinks a button while it's pressed, which would pull
+   the cover in to the numeral before the press had ended. */
+button.numeral { scale: none }
 button.numeral::after { content: ""; position: absolute; inset: 0 }
 
 p { margin: 0; font-size: 0.8rem }
