@@ -39,6 +39,9 @@ pub fn draw(tab: BrowserTab, path: [(Int, Int)]) {
   tab.pointer_up()
 }
 
+// Along the highest ring from half beat 3 to 9.
+pub const high_stroke = [(2, 8), (5, 8), (8, 8)]
+
 pub fn shows_line(tab: BrowserTab, spelling: Str) -> Bool {
   tab.attribute(css(".line.choir-0 .notes"), "d") == notes_path(tune_of(spelling).melody, 0.0)
 }

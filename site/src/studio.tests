@@ -1,5 +1,5 @@
 import test_tabs { BrowserTab, css, open_tab }
-import ./page_helpers { draw, kept_marks, point_to, shows_line }
+import ./page_helpers { draw, high_stroke, kept_marks, point_to, shows_line }
 
 with test_tabs
 
@@ -66,4 +66,44 @@ test "another line frees everything, even if it's the same, and Undo brings it b
 
   tab.click("Solemn")
   expect kept_marks(tab) == [7, 8]
+}
+
+// The tool that's chosen, and those that are disabled.
+fn tools(tab: BrowserTab) -> (Text, List<Text>) {
+  (tab.texts(css(".segmented [aria-pressed=true]"))[0], tab.texts(css(".segmented :disabled")))
+}
+
+test "erasing the last note chooses Draw, which stays chosen when the line comes back" {
+  tab = open_tab("/?line=55------------------------------")
+  tab.click("Erase")
+  draw(tab, [(0, 5), (1, 5)])
+  expect tools(tab) == ("Draw", ["Erase", "Keep"])
+  expect tab.texts(css(".caption p"))
+    == ["The ceiling is blank", "Drag around the dome: outward for higher notes, inward for lower."]
+  draw(tab, high_stroke)
+  expect shows_line(tab, "--8888888")
+  for _ in 0..2 { tab.press("ctrl+z") }
+  expect shows_line(tab, "55") and tools(tab) == ("Draw", [])
+}
+
+test "an Undo or a Redo that leaves the ceiling blank chooses Draw" {
+  tab = open_tab("/")
+  tab.click("Clear")
+  draw(tab, high_stroke)
+  for label in ["Keep", "Undo"] { tab.click(label) }
+  expect shows_line(tab, "") and tools(tab) == ("Draw", ["Erase", "Keep"])
+  for label in ["Undo", "Erase", "Redo"] { tab.click(label) }
+  expect shows_line(tab, "") and tools(tab) == ("Draw", ["Erase", "Keep"])
+}
+
+test "Erase stays chosen while a stroke that would take the last note can still be abandoned" {
+  tab = open_tab("/?line=55------------------------------")
+  tab.click("Erase")
+  point_to(tab, 0, 5)
+  tab.pointer_down()
+  point_to(tab, 1, 5)
+  expect shows_line(tab, "") and tools(tab) == ("Erase", [])
+  tab.press("escape")
+  tab.pointer_up()
+  expect shows_line(tab, "55") and tools(tab) == ("Erase", [])
 }
