@@ -1,5 +1,6 @@
 // The tune that's being worked on, and the ways to change it.
 import extra/undo { History }
+import ./easel { Easel }
 import ./entrances { Tune }
 import ./geometry { Point }
 import ./melody { Melody, Place, Step }
@@ -9,11 +10,12 @@ import ./sketch { Sketch }
 import ./songbook { Song }
 import ./stroke { Stroke, Tool }
 
-pub var sketch = Sketch(Song.evensong.tune())
+var easel = Easel(Sketch(Song.evensong.tune()))
+pub live sketch = @easel.sketch
 pub live tune = @sketch.tune
 pub live round = Round(@tune)
 
-pub var tool = Tool.pen
+pub live tool = @easel.tool
 
 // A stroke doesn't change the tune until it's finished, so the choirs never sing half a line.
 pub var stroke: Stroke? = none
@@ -29,15 +31,19 @@ var history = History<Sketch>.new()
 pub live can_undo = @history.can_undo()
 pub live can_redo = @history.can_redo()
 
-pub fn choose_tool(chosen: Tool) { @tool = chosen }
+pub fn choose_tool(chosen: Tool) { @easel.choose(chosen) }
 
 // The tune that the page opens with isn't a change to undo.
-pub fn start_with(first: Sketch) { @sketch = first }
+pub fn start_with(first: Sketch) { @easel = Easel(first) }
+
+fn take_step(make_change: fn(edit Sketch)) {
+  @easel.revise((edit it) => @history.change(edit it, make_change))
+}
 
 // A stroke that's under way is finished first, so that the change can't lose it.
 fn change(make_change: fn(edit Sketch)) {
   finish_stroke()
-  @history.change(edit @sketch, make_change)
+  take_step(make_change)
 }
 
 // Nothing of another tune is kept, even where it has the same notes.
@@ -62,17 +68,17 @@ pub fn continue_stroke(point: Point) {
 
 pub fn finish_stroke() {
   finished = @stroke.take() else return
-  @history.change(edit @sketch, (edit it) => it.redraw(finished.melody))
+  take_step((edit it) => it.redraw(finished.melody))
 }
 
 pub fn cancel_stroke() { @stroke = none }
 
 pub fn undo_change() {
   cancel_stroke()
-  @history.undo(edit @sketch)
+  @easel.revise((edit it) => @history.undo(edit it))
 }
 
 pub fn redo_change() {
   finish_stroke()
-  @history.redo(edit @sketch)
+  @easel.revise((edit it) => @history.redo(edit it))
 }
