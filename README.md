@@ -14,6 +14,8 @@ synthesizer can't be loaded, and tries again at the next Sing.
 
 - **Press Sing,** or **drag around the dome** to draw: outward is higher, and time runs clockwise.
   Erase leaves a rest. You can also borrow a tune, or draw with the arrow keys.
+- **A blank ceiling is always ready to draw on.** A finished change, an Undo or a Redo that leaves it
+  blank chooses Draw, and Erase and Keep are disabled until there's a line. Draw then stays chosen.
 - **Redraw while they sing.** When you let go, the entrances are chosen again, and on the next whole
   beat every choir moves to its new place in the new line. Escape or Undo abandons a stroke, as does
   a touch that the system cancels. Any other interruption keeps what you've drawn.
@@ -154,7 +156,7 @@ processor that's three times slower could miss the limit.
 | The music | melody, scale, entrances, round, voices, performance, playhead, songbook, sketch, sweetening |
 | Only for proofs | theory, harmony |
 | The sound | vowels, singer, hall, volume, synth, player, recording |
-| From the hand to notes | geometry, stroke |
+| From the hand to notes | geometry, stroke, easel |
 | The page's state | studio, conductor, speaker, spotlight, link |
 | The views | app, dome, vault, lines, gallery, beam, caption, controls, keyboard, sweetener, choirs, ranking, words |
 

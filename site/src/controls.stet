@@ -27,34 +27,38 @@ pub view Controls() {
   </section>
 }
 
-// The other tools would be no use on a blank ceiling.
-fn clear() {
-  studio.set_melody(Melody {})
-  studio.choose_tool(:pen)
-}
-
 fn borrow(tune: Tune) {
   studio.set_tune(tune)
   conductor.sing_unless_paused()
 }
 
 view Tools() {
+  live is_blank = studio.tune.melody.is_silent()
+
   <fieldset>
     <legend>"Your line"</legend>
     <div class="segmented">
       <button aria-pressed={studio.tool == :pen} on.click={studio.choose_tool(:pen)}>
         <Icon name={icons.feather}/>"Draw"
       </button>
-      <button aria-pressed={studio.tool == :eraser} on.click={studio.choose_tool(:eraser)}>
+      <button
+        aria-pressed={studio.tool == :eraser}
+        disabled={@is_blank}
+        on.click={studio.choose_tool(:eraser)}
+      >
         <Icon name={icons.eraser}/>"Erase"
       </button>
-      <button aria-pressed={studio.tool == :keep} on.click={studio.choose_tool(:keep)}>
+      <button
+        aria-pressed={studio.tool == :keep}
+        disabled={@is_blank}
+        on.click={studio.choose_tool(:keep)}
+      >
         <Icon name={icons.heart}/>"Keep"
       </button>
     </div>
     <button disabled={not studio.can_undo} on.click={studio.undo_change()}>"Undo"</button>
     <button disabled={not studio.can_redo} on.click={studio.redo_change()}>"Redo"</button>
-    <button disabled={studio.tune.melody.is_silent()} on.click={clear()}>"Clear"</button>
+    <button disabled={@is_blank} on.click={studio.set_melody(Melody {})}>"Clear"</button>
     <Sweetener/>
   </fieldset>
 }

@@ -12,11 +12,12 @@ pub fn Easel.choose(edit self, tool: Tool) {
   claim @sketch == old @sketch
   claim if not @sketch.tune.melody.is_silent() { @tool == tool }
 
-  @tool = tool
+  if not @sketch.tune.melody.is_silent() { @tool = tool }
 }
 
 pub fn Easel.revise(edit self, make_change: fn(edit Sketch)) {
   claim if not @sketch.tune.melody.is_silent() { @tool == old @tool }
 
   make_change(edit @sketch)
+  if @sketch.tune.melody.is_silent() { @tool = :pen }
 }
