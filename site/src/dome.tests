@@ -1,5 +1,6 @@
 import test_tabs { BrowserTab, css, open_tab }
-import ./page_helpers { draw, point_to, shows_line }
+import ./page_helpers { begin_stroke, draw, high_stroke, low_stroke, point_to, shows_line }
+import ./songbook { Song }
 
 with test_tabs
 
@@ -41,14 +42,32 @@ test "Escape abandons a stroke" {
   expect shows_line(tab, "")
 }
 
-test "an undo in the middle of a stroke abandons it" {
-  tab = open_blank_ceiling()
-  draw(tab, [(0, 1)])
-  point_to(tab, 5, 4)
-  tab.pointer_down()
+test "an undo in the middle of a stroke abandons just that stroke, and the next works as usual" {
+  set_time_limit(120s)
+  with_high_stroke = "33888888866666--44445577553333--"
+  tab = open_tab("/")
+  draw(tab, high_stroke)
+  begin_stroke(tab, low_stroke)
   tab.press("ctrl+z")
   tab.pointer_up()
-  expect shows_line(tab, "")
+  expect shows_line(tab, with_high_stroke) and tab.is_disabled("Redo")
+  tab.press("ctrl+z")
+  expect shows_line(tab, Song.evensong.spelling)
+
+  begin_stroke(tab, low_stroke)
+  tab.press("ctrl+z")
+  tab.pointer_up()
+  expect shows_line(tab, Song.evensong.spelling)
+  tab.click("Redo")
+  expect shows_line(tab, with_high_stroke)
+}
+
+test "the Undo button abandons even the first stroke" {
+  tab = open_tab("/")
+  begin_stroke(tab, low_stroke)
+  tab.tap("Undo")
+  tab.pointer_up()
+  expect shows_line(tab, Song.evensong.spelling) and tab.is_disabled("Undo")
 }
 
 test "a press on the singers draws nothing, and nor does the right button" {

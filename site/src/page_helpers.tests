@@ -31,16 +31,21 @@ pub fn point_to(tab: BrowserTab, place: Int, step: Int) {
   tab.point_at(css("#ceiling"), point.x, point.y)
 }
 
-// Draws one stroke through these places and steps.
-pub fn draw(tab: BrowserTab, path: [(Int, Int)]) {
+// Drags through these places and steps, and doesn't let go.
+pub fn begin_stroke(tab: BrowserTab, path: [(Int, Int)]) {
   point_to(tab, path[0].0, path[0].1)
   tab.pointer_down()
   for (place, step) in path[1..] { point_to(tab, place, step) }
+}
+
+pub fn draw(tab: BrowserTab, path: [(Int, Int)]) {
+  begin_stroke(tab, path)
   tab.pointer_up()
 }
 
-// Along the highest ring from half beat 3 to 9.
+// Along the highest ring from half beat 3 to 9, and along the lowest from 17 to 22.
 pub const high_stroke = [(2, 8), (5, 8), (8, 8)]
+pub const low_stroke = [(16, 0), (19, 0), (21, 0)]
 
 pub fn shows_line(tab: BrowserTab, spelling: Str) -> Bool {
   tab.attribute(css(".line.choir-0 .notes"), "d") == notes_path(tune_of(spelling).melody, 0.0)

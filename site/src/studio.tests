@@ -1,5 +1,5 @@
 import test_tabs { BrowserTab, css, open_tab }
-import ./page_helpers { draw, high_stroke, kept_marks, point_to, shows_line }
+import ./page_helpers { begin_stroke, draw, high_stroke, kept_marks, point_to, shows_line }
 
 with test_tabs
 
@@ -99,9 +99,7 @@ test "an Undo or a Redo that leaves the ceiling blank chooses Draw" {
 test "Erase stays chosen while a stroke that would take the last note can still be abandoned" {
   tab = open_tab("/?line=55------------------------------")
   tab.click("Erase")
-  point_to(tab, 0, 5)
-  tab.pointer_down()
-  point_to(tab, 1, 5)
+  begin_stroke(tab, [(0, 5), (1, 5)])
   expect shows_line(tab, "") and tools(tab) == ("Erase", [])
   tab.press("escape")
   tab.pointer_up()
