@@ -71,9 +71,18 @@ pub fn finish_stroke() {
   take_step((edit it) => it.redraw(finished.melody))
 }
 
-pub fn cancel_stroke() { @stroke = none }
+// An abandoned stroke changes neither the line, nor what's kept, nor what Undo and Redo would do.
+pub fn cancel_stroke() {
+  claim @stroke is none and identical((@easel, @history), old (@easel, @history))
 
+  @stroke = none
+}
+
+// During a stroke, this abandons it and does nothing else.
 pub fn undo_change() {
+  claim @stroke is none
+  claim if old @stroke is not none { identical((@easel, @history), old (@easel, @history)) }
+
   cancel_stroke()
   @easel.revise((edit it) => @history.undo(edit it))
 }
