@@ -17,8 +17,9 @@ synthesizer can't be loaded, and tries again at the next Sing.
 - **A blank ceiling is always ready to draw on.** A finished change, an Undo or a Redo that leaves it
   blank chooses Draw, and Erase and Keep are disabled until there's a line. Draw then stays chosen.
 - **Redraw while they sing.** When you let go, the entrances are chosen again, and on the next whole
-  beat every choir moves to its new place in the new line. Escape or Undo abandons a stroke, as does
-  a touch that the system cancels. Any other interruption keeps what you've drawn.
+  beat every choir moves to its new place in the new line.
+- **Escape or Undo abandons a stroke,** and does nothing else. So does a touch that the system
+  cancels. Any other interruption keeps what you've drawn.
 - **Pause,** and Sing goes on from the start of the beat that was cut short.
 - **Pick a choir** in the table to hear it sing out, and to see every entrance that it tried. Point
   at one, with the mouse or the arrow keys, to see where it would have clashed.

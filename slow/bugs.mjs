@@ -101,8 +101,8 @@ export const bugs = [
     to: "Random.below(1)" },
   { title: "an undo leaves the stroke going",
     file: "studio.stet", caughtBy: ["dome.tests"],
-    from: "  cancel_stroke()\n  @history.undo",
-    to: "  @history.undo" },
+    from: "    cancel_stroke()\n  } else {",
+    to: "    _ = @history.can_undo()\n  } else {" },
   { title: "the right button draws",
     file: "dome.stet", caughtBy: ["dome.tests"],
     from: "event.button != 0 or ",

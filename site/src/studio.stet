@@ -28,7 +28,7 @@ pub live preview = {
 }
 
 var history = History<Sketch>.new()
-pub live can_undo = @history.can_undo()
+pub live can_undo = @stroke is not none or @history.can_undo()
 pub live can_redo = @history.can_redo()
 
 pub fn choose_tool(chosen: Tool) { @easel.choose(chosen) }
@@ -83,8 +83,11 @@ pub fn undo_change() {
   claim @stroke is none
   claim if old @stroke is not none { identical((@easel, @history), old (@easel, @history)) }
 
-  cancel_stroke()
-  @easel.revise((edit it) => @history.undo(edit it))
+  if @stroke is not none {
+    cancel_stroke()
+  } else {
+    @easel.revise((edit it) => @history.undo(edit it))
+  }
 }
 
 pub fn redo_change() {
