@@ -1,5 +1,7 @@
 import test_tabs { BrowserTab, css, open_tab }
-import ./page_helpers { begin_stroke, draw, high_stroke, low_stroke, point_to, shows_line }
+import ./page_helpers {
+  begin_stroke, draw, high_stroke, low_stroke, open_for, point_to, shows_line,
+}
 import ./songbook { Song }
 
 with test_tabs
@@ -40,6 +42,25 @@ test "Escape abandons a stroke" {
   point_to(tab, 5, 4)
   tab.pointer_up()
   expect shows_line(tab, "")
+}
+
+test "Escape abandons a finger's stroke, whatever was tapped before it" {
+  set_time_limit(120s)
+  (tapped, line, headline) = each(
+    ("", Song.evensong.spelling, "Press Sing, or draw over the gold line"),
+    ("Draw", Song.evensong.spelling, "Press Sing, or draw over the gold line"),
+    ("Clear", "", "The ceiling is blank"),
+    ("Sing", Song.evensong.spelling, "5 voices are singing"),
+  )
+  tab = open_for(:finger)
+  if tapped != "" { tab.tap(tapped) }
+  begin_stroke(tab, high_stroke, :finger)
+  expect tab.is_visible("Let go, and the choirs will learn it")
+  tab.press("escape")
+  point_to(tab, 11, 8, :finger)
+  tab.finger_up()
+  expect shows_line(tab, line) and tab.is_visible(headline)
+  expect tab.is_disabled("Undo") == (tapped != "Clear")
 }
 
 test "an undo in the middle of a stroke abandons just that stroke, and the next works as usual" {

@@ -1,5 +1,5 @@
 import test_tabs { BrowserTab, css, open_blank_tab }
-import ./geometry { notes_path, point_at, radius_of }
+import ./geometry { Point, notes_path, point_at, radius_of }
 import ./helpers { tune_of }
 
 pub type Hand = mouse | finger
@@ -25,17 +25,26 @@ pub fn press_at(tab: BrowserTab, hand: Hand, target: Str, x: F64, y: F64) {
   }
 }
 
-// Moves the pointer to the middle of a place, on a step's ring.
-pub fn point_to(tab: BrowserTab, place: Int, step: Int) {
-  point = point_at(F64(place) + 0.5, radius_of(F64(step)))
-  tab.point_at(css("#ceiling"), point.x, point.y)
+// The middle of a place, on a step's ring.
+fn point_of(place: Int, step: Int) -> Point { point_at(F64(place) + 0.5, radius_of(F64(step))) }
+
+pub fn point_to(tab: BrowserTab, place: Int, step: Int, hand: Hand = :mouse) {
+  Point { x, y } = point_of(place, step)
+  ceiling = css("#ceiling")
+  if hand == :finger { tab.finger_move(ceiling, x, y) } else { tab.point_at(ceiling, x, y) }
 }
 
 // Drags through these places and steps, and doesn't let go.
-pub fn begin_stroke(tab: BrowserTab, path: [(Int, Int)]) {
-  point_to(tab, path[0].0, path[0].1)
-  tab.pointer_down()
-  for (place, step) in path[1..] { point_to(tab, place, step) }
+pub fn begin_stroke(tab: BrowserTab, path: [(Int, Int)], hand: Hand = :mouse) {
+  Point { x, y } = point_of(path[0].0, path[0].1)
+  if hand == :finger {
+    tab.finger_down(css("#ceiling"), x, y)
+  } else {
+    tab.point_at(css("#ceiling"), x, y)
+    tab.pointer_down()
+  }
+
+  for (place, step) in path[1..] { point_to(tab, place, step, hand) }
 }
 
 pub fn draw(tab: BrowserTab, path: [(Int, Int)]) {
