@@ -1,6 +1,6 @@
 import test_tabs { BrowserTab, css, open_tab }
 import ./page_helpers {
-  begin_stroke, draw, high_stroke, low_stroke, open_for, point_to, shows_line,
+  Hand, begin_stroke, draw, high_stroke, kept_marks, low_stroke, open_for, point_to, shows_line,
 }
 import ./songbook { Song }
 
@@ -89,6 +89,69 @@ test "the Undo button abandons even the first stroke" {
   tab.tap("Undo")
   tab.pointer_up()
   expect shows_line(tab, Song.evensong.spelling) and tab.is_disabled("Undo")
+}
+
+// Evensong with its first note kept, which can be undone, and a new mood to redo.
+fn open_with_a_history() -> BrowserTab {
+  tab = open_tab("/")
+  tab.press_in(css("#ceiling"), "k")
+  for label in ["Solemn", "Undo"] { tab.click(label) }
+  tab
+}
+
+fn expect_no_trace_of_a_stroke(tab: BrowserTab) {
+  expect shows_line(tab, Song.evensong.spelling) and kept_marks(tab) == [1, 2, 3]
+  expect tab.is_visible("Press Sing, or draw over the gold line")
+}
+
+test "a stroke leaves no trace, whichever hand and tool make it and however it's abandoned" {
+  set_time_limit(120s)
+  hand: Hand = each(:mouse, :finger)
+  tab = open_with_a_history()
+  for tool in ["Draw", "Erase"] {
+    for way in ["escape", "shift+escape", "ctrl+z", "Undo"] {
+      tab.click(tool)
+      begin_stroke(tab, high_stroke, hand)
+      expect kept_marks(tab) == [1, 2]
+
+      // The other hand presses the button.
+      if way != "Undo" {
+        tab.press(way)
+      } else if hand == :finger {
+        tab.click(way)
+      } else {
+        tab.tap(way)
+      }
+
+      point_to(tab, 11, 8, hand)
+      if hand == :finger { tab.finger_up() } else { tab.pointer_up() }
+      expect_no_trace_of_a_stroke(tab)
+    }
+  }
+
+  tab.click("Redo")
+  expect tab.attribute("Solemn", "aria-pressed") == "true" and tab.is_disabled("Redo")
+  for _ in 0..2 { tab.click("Undo") }
+  expect kept_marks(tab) == [] and tab.is_disabled("Undo")
+}
+
+// A finger's stroke leaves the focus where it was. Copy link adds a toast, which is the last stop.
+test "Escape abandons a stroke wherever the focus is" {
+  set_time_limit(240s)
+  tab = open_with_a_history()
+  tab.click("Copy link")
+  tab.focus(css("#ceiling"))
+  for _ in 0..40 {
+    is_in_toast = tab.count(css(".choirs ~ :focus-within")) == 1
+    begin_stroke(tab, [(2, 8), (3, 8)], :finger)
+    tab.press("escape")
+    tab.finger_up()
+    expect_no_trace_of_a_stroke(tab)
+    if is_in_toast { return }
+    tab.press("tab")
+  }
+
+  panic("Tab never reached the toast")
 }
 
 test "a press on the singers draws nothing, and nor does the right button" {
