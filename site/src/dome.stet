@@ -1,4 +1,5 @@
 // The dome, seen from below.
+import browser
 import icons { Icon }
 import ./conductor
 import ./caption { Caption }
@@ -81,7 +82,6 @@ view Ceiling() {
     on.pointerup={if is_drawing(event) { release() }}
     on.pointercancel={if is_drawing(event) { studio.cancel_stroke() }}
     on.keydown={keyboard.press_on_ceiling(event)}
-    on.keydown.escape={studio.cancel_stroke()}
   >
     <g
       class="copies"
@@ -117,4 +117,13 @@ task end_stroke_on_blur {
     await Window.wait_for(["blur"])
     studio.finish_stroke()
   }
+}
+
+// A finger draws without moving the focus, which may even be in a toast that swallows Escape. So
+// this listens to the whole window, and hears each key first.
+task abandon_stroke_on_escape {
+  run while studio.stroke is not none
+
+  window.on_keydown(event => if event.key == "Escape" { studio.cancel_stroke() }, capture: true)
+  await until false
 }

@@ -142,7 +142,7 @@ test "Escape abandons a stroke wherever the focus is" {
   tab.click("Copy link")
   tab.focus(css("#ceiling"))
   for _ in 0..40 {
-    is_in_toast = tab.count(css(".choirs ~ :focus-within")) == 1
+    is_in_toast = tab.count(css("[aria-label=Dismiss]:focus")) == 1
     begin_stroke(tab, [(2, 8), (3, 8)], :finger)
     tab.press("escape")
     tab.finger_up()
