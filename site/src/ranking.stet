@@ -1,8 +1,10 @@
 // A map of every entrance that one choir tried, with a row for each delay and a column for each
 // shift.
 import widgets/list_keys
+import ./easel { Easel }
 import ./entrances { Trial, allows_shift, widest_shift }
 import ./melody { beats_per_lap }
+import ./speaker
 import ./spotlight
 import ./studio
 import ./words { numeral, trial_words }
@@ -32,6 +34,11 @@ fn press(event: KeyEvent) {
 }
 
 pub view Ranking() {
+  // Showing a square never changes the line, the pick or the sound.
+  claim never uses Easel.revise
+  claim never uses spotlight.toggle
+  claim never uses speaker.tell
+
   var has_focus = false
   live name = "Choir {numeral(spotlight.choir)}"
   live best = spotlight.ranking[0]

@@ -1,6 +1,8 @@
 import test_tabs { BrowserTab, css, wait }
 import ./geometry { Point }
-import ./page_helpers { open_for, picked_choirs, press_at }
+import ./page_helpers { begin_stroke, high_stroke, open_for, picked_choirs, press_at, shows_line }
+import ./songbook { Song }
+import ./words { delay_words, shift_words }
 
 with test_tabs
 
@@ -70,4 +72,149 @@ test "a tapped square stays shown until the map turns to the next choir" {
   wait(1s)
   expect tab.is_visible("Choir III tried 98 ways in") and tab.count(css(".square.pointed")) == 0
   expect verdict(tab) == "The best is 7 beats later, 1 step up: 0 clashes."
+}
+
+type Deed =
+  | tap(Text)
+  | tap_disabled_undo
+  | tap_beside_page
+  | tap_axis
+  | click(Text)
+  | keys(target: Text, List<Text>)
+  | set(slider: Text, Text)
+  | drag_tempo
+  | stroke(is_abandoned: Bool)
+  | mouse_over(delay: Int, shift: Int)
+
+fn carry_out(tab: BrowserTab, deed: Deed) {
+  match deed {
+    :tap(target) => tab.tap(target)
+    :tap_disabled_undo => {
+      expect tab.is_disabled("Undo")
+      tools = css(".controls > :first-child")
+      (group, undo) = (tab.bounding_box(tools), tab.bounding_box("Undo"))
+      press_at(tab, :finger, tools, undo.x - group.x + 20.0, undo.y - group.y + 15.0)
+    }
+    :tap_beside_page => {
+      tab.resize(1000, 800)
+      press_at(tab, :finger, css("body"), 20.0, 400.0 - tab.bounding_box(css("body")).y)
+    }
+    :tap_axis => press_at(tab, :finger, css(map), 5.0, 100.0)
+    :click(target) => tab.click(target)
+    :keys(target, keys) => {
+      tab.focus(css(target))
+      for key in keys { tab.press(key) }
+    }
+    :set(slider, value) => tab.type(slider, value)
+    :drag_tempo => {
+      tab.finger_down("Tempo", 140.0, 12.0)
+      tab.finger_move("Tempo", 40.0, 12.0)
+      tab.finger_up()
+      expect tab.value("Tempo") != "75"
+    }
+    :stroke(is_abandoned) => {
+      begin_stroke(tab, high_stroke, :finger)
+      if is_abandoned { tab.press("escape") }
+      tab.finger_up()
+    }
+    :mouse_over(delay, shift) => {
+      (x, y) = middle_of(delay, shift)
+      tab.point_at(css(map), x, y)
+    }
+  }
+}
+
+// Does these things after a tap on the square for 13 beats and one step down.
+fn after_tap(deeds: [Deed]) -> BrowserTab {
+  tab = open_for(:finger)
+  tap_square(tab, 13, -1)
+  expect verdict(tab) == thirteen
+  for deed in deeds { carry_out(tab, deed) }
+  tab
+}
+
+test "a tap on anything else puts a tapped square away, even if it does nothing more" {
+  set_time_limit(120s)
+  deed: Deed = each(
+    :tap(css("h1")),
+    :tap("Draw"),
+    :tap("Tempo"),
+    :tap("Choir II"),
+    :tap_disabled_undo,
+    :tap_axis,
+    :tap_beside_page,
+  )
+  expect verdict(after_tap([deed])) == best
+}
+
+test "a tapped square goes when the map turns, and doesn't come back when it turns back" {
+  set_time_limit(120s)
+  deeds: List<Deed> = each(
+    [:click("Choir IV"), :click("Choir IV")],
+    [:click("Solemn"), :click("Bright")],
+    [:click("Clear"), :click("Undo")],
+    [:keys("#ceiling", ["up", "down"])],
+    [:stroke(false), :click("Undo")],
+  )
+  tab = after_tap(deeds[..1])
+  expect tab.count(css(".square.pointed")) == 0
+  for deed in deeds[1..] { carry_out(tab, deed) }
+  expect verdict(tab) == best
+}
+
+test "a tapped square outlasts whatever isn't a tap and doesn't turn the map" {
+  set_time_limit(120s)
+  deeds: List<Deed> = each(
+    [:click("Choir II"), :click("Choir I"), :click("Evensong")],
+    [:keys(map, ["shift+tab"]), :keys("#ceiling", ["k"])],
+    [:set("Choirs", "3"), :drag_tempo],
+    [:stroke(true)],
+    [:mouse_over(13, -1), :click("Draw")],
+  )
+  expect verdict(after_tap(deeds)) == thirteen
+}
+
+test "the mouse or the keys take over from a tap, and their square goes when they leave" {
+  set_time_limit(120s)
+  (deed, shown): (Deed, Text) = each(
+    (:mouse_over(2, 0), "2 beats later, as drawn"),
+    (:keys(map, ["right"]), "13 beats later, as drawn"),
+  )
+  tab = after_tap([deed])
+  expect verdict(tab).starts_with(shown)
+  tab.click("Draw")
+  expect verdict(tab) == best
+}
+
+test "a mouse that's at rest doesn't take over when a swipe brings another square under it" {
+  set_time_limit(120s)
+  tab = after_tap([:mouse_over(9, 1)])
+  tap_square(tab, 13, -1)
+  (x, y) = middle_of(3, 2)
+  swipe(tab, css(map), x, y)
+  wait(1s)
+  expect verdict(tab) == thirteen
+  carry_out(tab, :mouse_over(3, 1))
+  expect verdict(tab) == "3 beats later, 1 step up: 6 clashes."
+}
+
+test "a click doesn't keep a square shown" {
+  tab = open_for(:mouse)
+  (x, y) = middle_of(13, -1)
+  press_at(tab, :mouse, css(map), x, y)
+  expect verdict(tab) == thirteen
+  tab.hover(css("h1"))
+  expect verdict(tab) == best
+}
+
+test "a tap shows just its own square, and changes neither the line, the pick nor the singing" {
+  set_time_limit(120s)
+  tab = open_for(:finger)
+  tab.tap("Choir IV")
+  for (delay, shift) in [(1, -3), (1, 3), (15, -3), (15, 3), (10, -1), (8, 0)] {
+    tap_square(tab, delay, shift)
+    expect verdict(tab).starts_with("{delay_words(delay)}, {shift_words(shift)}: ")
+    expect picked_choirs(tab) == ["IV"] and shows_line(tab, Song.evensong.spelling)
+    expect tab.is_visible("Press Sing, or draw over the gold line") and tab.is_disabled("Undo")
+  }
 }
