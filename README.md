@@ -21,8 +21,12 @@ synthesizer can't be loaded, and tries again at the next Sing.
 - **Escape or Undo abandons a stroke,** and does nothing else. So does a touch that the system
   cancels. Any other interruption keeps what you've drawn.
 - **Pause,** and Sing goes on from the start of the beat that was cut short.
-- **Pick a choir** in the table to hear it sing out, and to see every entrance that it tried. Point
-  at one, with the mouse or the arrow keys, to see where it would have clashed.
+- **Pick a choir,** by pressing anywhere in its row, to hear it sing out and to see a map of every
+  entrance that it tried. Point at a square, with the mouse or the arrow keys, or tap it, to see where
+  it would have clashed.
+- **A tapped square stays shown** until you tap it again or tap anything else, point at another, or
+  the map turns to another choir, line or mood. A swipe, a drag and a mouse's click aren't taps, and
+  a pen points as a mouse does.
 - **Sweeten** mends a line that clashes, and **Keep** protects the notes that you love from it.
 - **Copy link** shares the line, the mood, the tempo, the number of choirs and what's kept. **Save
   audio** makes a WAV file of a whole performance.

@@ -1,8 +1,10 @@
 // A map of every entrance that one choir tried, with a row for each delay and a column for each
 // shift.
+import browser
 import widgets/list_keys
 import ./easel { Easel }
 import ./entrances { Trial, allows_shift, widest_shift }
+import ./geometry { Point }
 import ./melody { beats_per_lap }
 import ./speaker
 import ./spotlight
@@ -58,7 +60,7 @@ pub view Ranking() {
     role="application"
     tabindex="0"
     aria-label="{@name}'s entrances have from {@best.clashes} to {@worst.clashes} clashes"
-    on.pointerleave={spotlight.point_at(none)}
+    on.pointerleave={if not event.touch { spotlight.point_at(none) }}
     on.keydown={press(event)}
     on.focus={@has_focus = true}
     on.blur={
@@ -76,7 +78,7 @@ pub view Ranking() {
     }
   </svg>
   <p class="muted">
-    "A clash is half a beat of two notes that rub together. Point at a square, or Tab to the map and use the arrow keys, to see its clashes on the dome."
+    "A clash is half a beat of two notes that rub together. Point at a square or tap it, or Tab to the map and use the arrow keys, to see its clashes on the dome."
   </p>
 }
 
@@ -105,15 +107,50 @@ view Axes() {
 
 // `harshness` runs from 0 for the best entrance to 100 for the worst.
 view Square(trial: Trial, is_best: Bool, harshness: Int) {
+  // A swipe can bring this under a mouse that's at rest, so after a tap the mouse has to move.
+  fn point(event: PointerEvent) {
+    if not event.touch { spotlight.point_at(trial.entrance) }
+  }
+
   <g
     class="square"
     class.best={is_best}
     class.pointed={spotlight.pointed_trial == trial}
     transform="translate({left_of(trial.entrance.shift)} {top_of(trial.entrance.delay)})"
     style.--harshness="{harshness}%"
-    on.pointerenter={spotlight.point_at(trial.entrance)}
+    on.pointerenter={if not spotlight.is_tapped { point(event) }}
+    on.pointermove={if spotlight.is_tapped { point(event) }}
+    on.pointerup={if event.touch { spotlight.tap(trial.entrance) }}
   >
     <rect width={square_width} height={square_height} rx="3"/>
     <text x={square_width / 2} y={square_height / 2}>"{trial.clashes}"</text>
   </g>
+}
+
+// A finger that lifts within this many pixels of where it came down has tapped.
+const tap_reach = 15.0
+
+// Where the latest press began, if it was a finger's and wasn't on a square.
+var touched: Point? = none
+
+fn note_press(event: browser.PointerEvent) {
+  is_on_square = event.target?.as<Element>()?.closest(".square") is not none
+  is_elsewhere = event.pointer_type == "touch" and not is_on_square
+  @touched = if is_elsewhere { Point { x: event.client_x, y: event.client_y } } else { none }
+}
+
+fn note_release(event: browser.PointerEvent) {
+  start = @touched.take() else return
+  distance = (event.client_x - start.x).hypot(event.client_y - start.y)
+  if distance < tap_reach { spotlight.forget_tap() }
+}
+
+// A tap may be beside the page, or on a disabled button, which gets no click. The browser cancels a
+// swipe that scrolls the page, so that has no release.
+task forget_tap_at_tap_elsewhere {
+  run while spotlight.is_tapped
+
+  window.on_pointerdown(event => note_press(event), capture: true)
+  window.on_pointerup(event => note_release(event), capture: true)
+  await until false
 }

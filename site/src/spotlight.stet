@@ -9,6 +9,9 @@ import ./studio
 pub var picked: Choir? = none
 var pointed: Entrance? = none
 
+// A finger can't hover, so a square that it has tapped stays shown after it lifts.
+pub var is_tapped = false
+
 // The first choir had no entrance to choose, so there's nothing to explain when it's picked.
 live chooser: Choir? = if @picked == 0 { none } else { @picked }
 
@@ -32,7 +35,29 @@ pub fn toggle(chosen: Choir) {
   @picked = if @picked == chosen { none } else { chosen }
 }
 
-pub fn point_at(entrance: Entrance?) { @pointed = entrance }
+// The mouse and the keys take over from a tap only by pointing at another square.
+pub fn point_at(entrance: Entrance?) {
+  if @is_tapped and (entrance is none or entrance == @pointed) { return }
+  (@pointed, @is_tapped) = (entrance, false)
+}
+
+pub fn tap(entrance: Entrance) {
+  if @is_tapped and entrance == @pointed {
+    forget_tap()
+  } else {
+    (@pointed, @is_tapped) = (entrance, true)
+  }
+}
+
+pub fn forget_tap() {
+  if @is_tapped { (@pointed, @is_tapped) = (none, false) }
+}
+
+task forget_tap_when_map_turns {
+  restart on @choir, studio.tune
+
+  forget_tap()
+}
 
 task forget_when_cleared {
   run while studio.tune.melody.is_silent()
