@@ -36,14 +36,14 @@ pub fn choose_tool(chosen: Tool) { @easel.choose(chosen) }
 // The tune that the page opens with isn't a change to undo.
 pub fn start_with(first: Sketch) { @easel = Easel(first) }
 
-fn take_step(make_change: fn(edit Sketch)) {
+fn record_change(make_change: fn(edit Sketch)) {
   @easel.revise((edit it) => @history.change(edit it, make_change))
 }
 
 // A stroke that's under way is finished first, so that the change can't lose it.
 fn change(make_change: fn(edit Sketch)) {
   finish_stroke()
-  take_step(make_change)
+  record_change(make_change)
 }
 
 // Nothing of another tune is kept, even where it has the same notes.
@@ -55,6 +55,10 @@ pub fn set_step(place: Place, step: Step?) { change((edit it) => it.set_step(pla
 pub fn toggle_keep(place: Place) { change((edit it) => it.toggle_keep(place)) }
 
 pub fn use_tool(point: Point) {
+  claim if old @tool != :keep {
+    @stroke is not none and identical((@easel, @history), old (@easel, @history))
+  }
+
   if @tool == :keep {
     toggle_keep(point.place())
   } else {
@@ -63,12 +67,14 @@ pub fn use_tool(point: Point) {
 }
 
 pub fn continue_stroke(point: Point) {
+  claim identical((@easel, @history), old (@easel, @history))
+
   if edit @stroke is some(stroke) { stroke.move_to(point) }
 }
 
 pub fn finish_stroke() {
   finished = @stroke.take() else return
-  take_step((edit it) => it.redraw(finished.melody))
+  record_change((edit it) => it.redraw(finished.melody))
 }
 
 // An abandoned stroke changes neither the line, nor what's kept, nor what Undo and Redo would do.
