@@ -100,7 +100,7 @@ export const bugs = [
     from: "Random.below(1 << 30)",
     to: "Random.below(1)" },
   { title: "an undo leaves the stroke going",
-    file: "studio.stet", caughtBy: ["dome.tests"],
+    file: "studio.stet", caughtBy: ["prove", "dome.tests"],
     from: "    cancel_stroke()\n  } else {",
     to: "    _ = @history.can_undo()\n  } else {" },
   { title: "the right button draws",
@@ -262,7 +262,33 @@ export const bugs = [
     from: "Choir = @chooser else",
     to: "Choir = @picked else" },
 
+  // In presses, taps and keys.
+  { title: "an undo during a stroke takes the one before it too",
+    file: "studio.stet", caughtBy: ["prove", "dome.tests"],
+    from: "    cancel_stroke()\n  } else {",
+    to: "    cancel_stroke()\n    undo_change()\n  } else {" },
+  { title: "Keep stays in hand on a blank ceiling",
+    file: "easel.stet", caughtBy: ["prove", "studio.tests"],
+    from: "is_silent() { @tool = :pen }",
+    to: "is_silent() and @tool == :eraser { @tool = :pen }" },
+  { title: "a toast swallows Escape during a stroke",
+    file: "dome.stet", caughtBy: ["dome.tests"],
+    from: "capture: true",
+    to: "capture: false" },
+  { title: "a tapped square outlasts a new mood",
+    file: "spotlight.stet", caughtBy: ["ranking.tests"],
+    from: "restart on @choir, studio.tune",
+    to: "restart on @choir, studio.tune.melody" },
+  { title: "a drag puts a tapped square away",
+    file: "ranking.stet", caughtBy: ["ranking.tests"],
+    from: "tap_reach = 15.0",
+    to: "tap_reach = 1500.0" },
+
   // In the styles.
+  { title: "a choir's row shrinks from under a press",
+    file: "choirs.css", caughtBy: ["choirs.tests"],
+    from: "button.numeral { scale: none }\n",
+    to: "" },
   { title: "the beam makes scroll bars",
     file: "dome.css", caughtBy: ["app.tests"],
     from: "  overflow: clip;\n",
