@@ -13,17 +13,18 @@ synthesizer can't be loaded, and tries again at the next Sing.
 ## Using it
 
 - **Press Sing,** or **drag around the dome** to draw: outward is higher, and time runs clockwise.
-  Erase leaves a rest. You can also borrow a tune, or draw with the arrow keys.
+  Erase leaves a rest. You can also borrow a tune, or draw with the arrow keys. Up, Down and
+  Backspace change just the half beat at the cursor, even in a longer note.
 - **A blank ceiling is always ready to draw on.** A finished change, an Undo or a Redo that leaves it
   blank chooses Draw, and Erase and Keep are disabled until there's a line. Draw then stays chosen.
 - **Redraw while they sing.** When you let go, the entrances are chosen again, and on the next whole
   beat every choir moves to its new place in the new line.
-- **Escape or Undo abandons a stroke,** and does nothing else. So does a touch that the system
-  cancels. Any other interruption keeps what you've drawn.
+- **Escape or Undo abandons a stroke,** by finger, pen or mouse, as does a touch that the system
+  cancels. Undo then takes back nothing else. Any other interruption keeps what you've drawn.
 - **Pause,** and Sing goes on from the start of the beat that was cut short.
 - **Pick a choir,** by pressing anywhere in its row, to hear it sing out and to see a map of every
-  entrance that it tried. Point at a square, with the mouse or the arrow keys, or tap it, to see where
-  it would have clashed.
+  entrance that it tried. Point at a square, with the mouse or the arrow keys, or tap it, to see
+  where it would have clashed.
 - **A tapped square stays shown** until you tap it again or tap anything else, point at another, or
   the map turns to another choir, line or mood. A swipe, a drag and a mouse's click aren't taps, and
   a pen points as a mouse does.
@@ -41,7 +42,7 @@ synthesizer can't be loaded, and tries again at the next Sing.
 - **The sound is as if none were picked** until that choir has joined, while it's the only one that
   has, and once the Choirs slider has sent it away.
 - **Picking, unpicking or picking another** fades in from the next whole beat, and neither starts nor
-  stops the singing. Pointing at the map doesn't affect the sound.
+  stops the singing. Pointing at the map, or tapping it, doesn't affect the sound.
 - **Choir I** stands out on the dome when it's picked, with no clashes to mark. It had no entrance to
   choose, so the map, and pointing at it, behave as if none were picked.
 - **The pick lasts** until it's pressed again, another is picked or the ceiling is blank. Undo, links
@@ -59,8 +60,8 @@ The *total*, beside Sweeten, adds up the Clashes column for as many choirs as th
   It's dropped if a stroke begins first, or if the line, the mood, the number of choirs or what's
   kept changes, even if that's changed back. If its script can't be loaded, the page says so.
 - **The page says how the total fell,** and marks in dashes where the moved notes were, until the
-  line, the mood or the number of choirs changes. That stays through a second press that finds nothing
-  better. "Nothing better" goes at those changes too, and also when a note is kept or freed.
+  line, the mood or the number of choirs changes. That stays through a second press that finds
+  nothing better. "Nothing better" goes at those changes too, and also when a note is kept or freed.
 - **Keep** a note by tapping at its angle, or with K at the keyboard's cursor. If any of it was kept,
   that frees it all. Each kept half beat wears a heart, and Sweeten never moves a note that has one.
   Keeping can be undone, and doesn't affect the sound.
@@ -79,7 +80,8 @@ The browser's audio thread counts out the round by itself, and the picture follo
   got to, and doesn't rush.
 - **The beam, the mouths and the caption** are within 100 ms of the sound, apart from the audio
   device's own delay, and catch up after a stall. The button and the caption answer Sing at once,
-  even while the device is waking. With no sound to follow, the picture goes by the page's clock.
+  even while the sound loads or the device is waking. With no sound to follow, the picture goes by
+  the page's clock.
 - **A new line, mood, pick or number of choirs** is heard from the next whole beat. On a busy page,
   if that beat is under 400 ms away, it may be the one after. A new tempo holds by then too, and
   usually from the next half beat.
@@ -107,9 +109,10 @@ and when. For all the rules, these three things are only tested:
 - **The sound itself:** that each singer reaches the pitch and the volume that it's told to, even in
   the shortest note, and does so with no click.
 - **The page:** that a stroke, a tap or a button makes the right change, and that the page shows the
-  right thing at the right time. Undo and links are only tested too.
+  right thing at the right time. Links are only tested too, as is what Undo and Redo bring back.
 - **The way from the page to the synthesizer:** that a change, a pick or a pause gets there, as it
-  was made and promptly. Also that the page waits for the sound to begin, and learns where it stopped.
+  was made and promptly. Also that the page waits for the sound to begin, and learns where it
+  stopped.
 
 | Rule | Proved | Only tested |
 |-|-|-|
@@ -122,6 +125,9 @@ and when. For all the rules, these three things are only tested:
 | With no choir picked, the round sounds as it did | No singer is told to sing louder or softer for a pick if there's none, if that choir hasn't joined, or if it's the only one that has (volume.stet, synth.stet) | That Evensong sounds as it did before picks could be heard. That unpicking leaves no trace. That Save audio ignores the pick |
 | Sweeten never makes it worse | Its answer is either the same line or one with a lower total, for the mood and the number of choirs that it was asked about (sweetening.stet, round.stet) | That it finds a lower total when a move would give one, takes the best move and breaks ties as it should. That a late answer is dropped. How long it takes |
 | It's still my line | Sweeten moves no half beat by more than a step, and changes no rest and nothing that's kept. No note is split, no two that touch change places, and every climb still climbs and every descent still descends. The line ends at the top of the dome, so a note that's held across it counts as two, which may part. A redraw frees just the half beats that it changes, and keeping changes no note (sweetening.stet, sketch.stet) | |
+| An abandoned stroke leaves no trace | Beginning a stroke, going on with it and abandoning it change neither the line, nor what's kept, nor what Undo and Redo would do. Undo during a stroke abandons it, and changes none of those (studio.stet) | That Escape abandons it, wherever the focus is. That no singing starts |
+| A drag on a blank ceiling always draws | Draw is chosen whenever the ceiling is blank, and a change that leaves a line keeps the tool that was chosen (easel.stet) | That a drag with Draw makes notes. That Erase and Keep are disabled |
+| Showing a square never changes the line, the pick or the sound | No handler on the map or its squares calls the code that edits the line, picks a choir or gives the synthesizer an order (ranking.stet) | That it doesn't change the line or the pick, or start the singing, in some other way. Which square is shown, and for how long |
 
 - **The WAV file.** It's proved that each voice is given its own part or silence, and that a choir
   that isn't wanted is given nothing (recording.stet). That no note or choir is left out is only
@@ -131,7 +137,9 @@ and when. For all the rules, these three things are only tested:
   rules above say nothing about code that does.
 - **What the proofs take on trust.** theory.stet says what a pitch, a clash, an available entrance
   and a climb are. It shares no function with the code, but nothing proves it right, so it's the file
-  to read. The claims in conductor.stet rely on Stet's experimental model of a page.
+  to read. The claims in conductor.stet and studio.stet rely on Stet's experimental model of a page.
+
+The tests' fingers are emulated, and none uses a pen.
 
 test/listen.mjs plays the built site in Chromium, and measures its pitch, timing and level. It
 follows the notes of only the first choir. No test says that it sounds beautiful.
@@ -168,4 +176,4 @@ processor that's three times slower could miss the limit.
 It uses Stet's look, icons, toasts, shortcuts, list_keys, extra/undo and extra/data_table. The map
 of entrances is an SVG and not a data table, since it's a heat map with nothing to sort. It has no
 tooltips, which would cover the neighboring squares, so a line above it describes the one that's
-pointed at.
+pointed at or tapped.
