@@ -92,6 +92,21 @@ test "choirs can be sent away, and the round can start again" {
   expect caption(tab) == ["5 voices are singing", "Choir II enters in 3 beats."]
 }
 
+// Choir II joins after four beats, which is 3.2 seconds.
+test "with two choirs, the caption says when both have joined, and what to do in a pause" {
+  set_time_limit(120s)
+  tab = open_tab("/")
+  tab.type("Choirs", "2")
+  tab.click("Sing")
+  wait(3500ms)
+  expect caption(tab)
+    == ["10 voices are singing", "Redraw any part of the line, and they'll all follow."]
+  tab.click("Pause")
+  expect caption(tab) == ["Paused", "Press Sing to go on."]
+  tab.click("Tallis’s Canon")
+  expect tab.texts(css("#total")) == ["1 clash in total"]
+}
+
 test "a blank ceiling stops the choir, and the first stroke starts it" {
   set_time_limit(120s)
   tab = start_singing()

@@ -25,6 +25,16 @@ test "a line can be drawn, erased and undone by keys alone" {
   expect shows_line(tab, "3-288")
 }
 
+test "the cursor crosses the top of the dome both ways, and draws back across it" {
+  tab = open_tab("/")
+  tab.press_in(css("#ceiling"), "left")
+  expect tab.texts(css("#cursor-reading")) == ["Beat 16 and a half: a rest"]
+  tab.press("right")
+  expect tab.texts(css("#cursor-reading")) == ["Beat 1: height 4 of 9"]
+  tab.press("shift+left")
+  expect shows_line(tab, "33313344666666--44445577553333-3")
+}
+
 test "the space bar sings and pauses" {
   tab = open_tab("/")
   tab.press_in(css("#ceiling"), "space")

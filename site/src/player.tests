@@ -80,6 +80,17 @@ test "a new line is heard from the next whole beat" {
   expect has_pitch(listen(edit player, 0.5), 53)
 }
 
+test "a new tempo holds from the next half beat, and each note of the stair keeps to it" {
+  (from, to, given, starts): (Tempo, Tempo, Int, List<Int>) = each(
+    (60, 100, 200, [500, 800, 1100, 1400, 1700, 2000]),
+    (100, 60, 100, [300, 800, 1300, 1800, 2300, 2800]),
+  )
+  var player = start(stair(from))
+  expect player.playhead.map(bass) == stair_pitches[0] and changes(edit player, given, bass) == []
+  _ = player.obey(:sing(Playhead(stair(to))))
+  expect changes(edit player, 3000, bass).map(time => given + time) == starts
+}
+
 test "after a stop in the second note, the third isn't heard, and then all six are" {
   var player = start(stair(60))
   singing = listen(edit player, 0.8)

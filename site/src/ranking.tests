@@ -1,4 +1,4 @@
-import test_tabs { BrowserTab, css, wait }
+import test_tabs { BrowserTab, css, open_tab, wait }
 import ./geometry { Point }
 import ./page_helpers { begin_stroke, high_stroke, open_for, picked_choirs, press_at, shows_line }
 import ./songbook { Song }
@@ -217,4 +217,12 @@ test "a tap shows just its own square, and changes neither the line, the pick no
     expect picked_choirs(tab) == ["IV"] and shows_line(tab, Song.evensong.spelling)
     expect tab.is_visible("Press Sing, or draw over the gold line") and tab.is_disabled("Undo")
   }
+}
+
+test "Home and End go to the top and the bottom of the best square's column" {
+  tab = open_tab("/")
+  tab.press_in(css(map), "home")
+  expect verdict(tab) == "1 beat later, 3 steps up: 9 clashes."
+  tab.press("end")
+  expect verdict(tab) == "15 beats later, 3 steps up: 9 clashes."
 }

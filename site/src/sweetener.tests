@@ -58,6 +58,13 @@ test "a second press can go further in the Open mood" {
   expect tab.attribute(css(".vacated"), "d") == notes_path(tune_of("----------3").melody, 0.0)
 }
 
+test "a note that's held across the top of the dome may part there" {
+  tab = open_tab("/?line=33334444555566667777666655553333&mood=bright")
+  press_and_wait(tab)
+  expect shows_line(tab, "33334444555566667777666655554444")
+  expect outcome(tab) == ["The total fell from 108 to 32."]
+}
+
 test "a line that's sweetened for four choirs has a link that opens with four" {
   set_time_limit(120s)
   tab = open_tab("/?line=65556777654555432123321112444444")
