@@ -27,6 +27,9 @@ fn swipe(tab: BrowserTab, target: Str, x: F64, y: F64) {
   tab.finger_down(target, x, y)
   before = tab.bounding_box(target).y
   tab.finger_move(target, x, y + 100.0)
+
+  // How far Chromium scrolls for the same move varies with real time, so it may need another pull.
+  if tab.bounding_box(target).y <= before + 50.0 { tab.finger_move(target, x, y + 100.0) }
   tab.finger_up()
   expect tab.bounding_box(target).y > before + 50.0
 }
