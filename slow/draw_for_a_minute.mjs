@@ -4,7 +4,10 @@
 // where the player says it is. Run it with SITE set to the built site.
 import assert from "node:assert/strict";
 import { withChromium } from "../test/lib/chromium.mjs";
-import { drag, openingTune, perform, slowDown } from "../test/lib/tape.mjs";
+import { drag } from "../test/lib/pointer.mjs";
+import { slowDown } from "../test/lib/strain.mjs";
+import { perform } from "../test/lib/tape.mjs";
+import { openingTune } from "../test/lib/tunes.mjs";
 
 // This runs in the page. It notes how long after each half beat is due the beam gets there.
 function timeTheBeam() {

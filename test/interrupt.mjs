@@ -3,7 +3,11 @@
 import assert from "node:assert/strict";
 import { withChromium } from "./lib/chromium.mjs";
 import { sampleRate, strengthOf } from "./lib/pitch.mjs";
-import { assumeInTime, drag, expectSameSound, perform, save, stair, stairPitches, stalling, whenQuiet } from "./lib/tape.mjs";
+import { drag } from "./lib/pointer.mjs";
+import { assumeInTime, whenQuiet } from "./lib/retry.mjs";
+import { stalling } from "./lib/strain.mjs";
+import { expectSameSound, perform, save } from "./lib/tape.mjs";
+import { stair, stairPitches } from "./lib/tunes.mjs";
 
 const tune = { ...stair, tempo: 60 };
 

@@ -5,7 +5,8 @@ import assert from "node:assert/strict";
 import { setTimeout as sleep } from "node:timers/promises";
 import { withChromium } from "./lib/chromium.mjs";
 import { sampleRate } from "./lib/pitch.mjs";
-import { assumeInTime, expectSameSound, perform, whenQuiet } from "./lib/tape.mjs";
+import { assumeInTime, whenQuiet } from "./lib/retry.mjs";
+import { expectSameSound, perform } from "./lib/tape.mjs";
 
 // The choirs enter a second apart, and each sings for one second in every sixteen.
 const byTurns = { line: "55".padEnd(32, "-"), mood: "bright", choirs: 8, tempo: 60 };

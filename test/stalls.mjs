@@ -3,7 +3,10 @@
 import assert from "node:assert/strict";
 import { withChromium } from "./lib/chromium.mjs";
 import { sampleRate, strengthOf } from "./lib/pitch.mjs";
-import { drag, expectSameSound, openingTune, perform, save, slowDown, stair, stairPitches, stalling } from "./lib/tape.mjs";
+import { drag } from "./lib/pointer.mjs";
+import { slowDown, stalling } from "./lib/strain.mjs";
+import { expectSameSound, perform, save } from "./lib/tape.mjs";
+import { openingTune, stair, stairPitches } from "./lib/tunes.mjs";
 
 async function stallInTheStair(openTab) {
   const tune = { ...stair, tempo: 110 };

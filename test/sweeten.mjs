@@ -4,7 +4,9 @@ import assert from "node:assert/strict";
 import { cpus } from "node:os";
 import { network, withChromium } from "./lib/chromium.mjs";
 import { sampleRate } from "./lib/pitch.mjs";
-import { assumeInTime, drag, expectSameSound, perform, whenQuiet, withTune } from "./lib/tape.mjs";
+import { drag } from "./lib/pointer.mjs";
+import { assumeInTime, whenQuiet } from "./lib/retry.mjs";
+import { expectSameSound, perform, withTune } from "./lib/tape.mjs";
 
 const jagged = { line: "76830141227756564615681765326415", mood: "bright", choirs: 8, tempo: 60 };
 const sweeter = "76831150337757464615681755227426";

@@ -2,7 +2,10 @@
 // Watches the built site in Chromium, and compares its picture with the sound's own clock.
 import assert from "node:assert/strict";
 import { withChromium } from "./lib/chromium.mjs";
-import { assumeInTime, openingTune, perform, stair, stalling, whenQuiet } from "./lib/tape.mjs";
+import { assumeInTime, whenQuiet } from "./lib/retry.mjs";
+import { stalling } from "./lib/strain.mjs";
+import { perform } from "./lib/tape.mjs";
+import { openingTune, stair } from "./lib/tunes.mjs";
 
 // This runs in the page.
 function startWatching() {

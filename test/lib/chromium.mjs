@@ -45,6 +45,9 @@ function installHands() {
     Object.assign(document.querySelector(`input[aria-label=${label}]`), { value }).dispatchEvent(
       new Event("input", { bubbles: true }),
     );
+  window.stall = (seconds) => {
+    for (const end = performance.now() + 1000 * seconds; performance.now() < end; );
+  };
 }
 
 // Each tab has a process of its own, so that it can't hold up another.

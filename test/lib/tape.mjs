@@ -1,7 +1,6 @@
 // Tapes a performance on the audio thread. Every time here is the sound's own, in seconds from its
 // first sample, so a busy machine can make a tape take longer but can't put a gap in it.
 import assert from "node:assert/strict";
-import { appendFile } from "node:fs/promises";
 import { sampleRate } from "./pitch.mjs";
 
 // This runs on the audio thread.
@@ -57,14 +56,7 @@ function installRecorder(recorderSource) {
   window.reach = async (time) => {
     for (const deadline = Date.now() + 60_000; now() < time && Date.now() < deadline; ) await breathe();
   };
-  window.stall = (seconds) => {
-    for (const end = performance.now() + 1000 * seconds; performance.now() < end; );
-  };
 }
-
-export const openingTune = { line: "33313344666666--44445577553333--", mood: "bright", choirs: 8, tempo: 75 };
-export const stair = { line: "345678----------".repeat(2), mood: "open", choirs: 1 };
-export const stairPitches = [44, 46, 48, 51, 53, 56];
 
 export async function withTune(openTab, { line, mood, choirs, tempo }, use) {
   const tab = await openTab();
@@ -108,48 +100,4 @@ export const save = (openTab, tune) =>
 export function expectSameSound(what, heard, expected) {
   const at = heard.findIndex((sample, i) => !(Math.abs(sample - expected[i]) < 0.002));
   assert(at < 0, `${what}, the sound goes astray at ${(at / sampleRate).toFixed(3)} s.`);
-}
-
-// Each stall is its start and its length.
-export const stalling = (stalls) => (tab) =>
-  tab.run(`(async () => {
-    for (const [start, seconds] of ${JSON.stringify(stalls)}) {
-      await reach(start);
-      stall(seconds);
-    }
-  })()`);
-
-export const slowDown = (tab) => tab.send("Emulation.setCPUThrottlingRate", { rate: 4 });
-
-// Drags the mouse through these places and steps, and returns a function that lets go.
-export async function drag(tab, path) {
-  const { x, y, width } = await tab.run(`document.querySelector("#ceiling").getBoundingClientRect().toJSON()`);
-  const rings = await tab.run(`[...document.querySelectorAll(".ring")].map((it) => it.r.baseVal.value)`);
-  const mouse = (type, [place, step]) => {
-    const [angle, radius] = [(2 * Math.PI * (place + 0.5)) / 32, (rings[step] * width) / 1000];
-    const point = { x: x + width / 2 + radius * Math.sin(angle), y: y + width / 2 - radius * Math.cos(angle) };
-    return tab.send("Input.dispatchMouseEvent", { type, button: "left", clickCount: 1, ...point });
-  };
-  await mouse("mousePressed", path[0]);
-  for (const point of path.slice(1)) await mouse("mouseMoved", point);
-  return () => mouse("mouseReleased", path.at(-1));
-}
-
-class TooBusy extends Error {}
-
-// A test calls this to say whether the machine was quick enough for it to do what it meant to.
-export function assumeInTime(condition) {
-  if (!condition) throw new TooBusy();
-}
-
-// Tries a test again if the machine was too busy for it, but never if it failed.
-export async function whenQuiet(test, openTab) {
-  for (let tries = 0; tries < 3; tries += 1) {
-    try {
-      return await test(openTab);
-    } catch (error) {
-      if (!(error instanceof TooBusy)) throw error;
-    }
-  }
-  await appendFile(process.env.SKIP_FILE ?? "/dev/stderr", `The machine is too busy for ${test.name}.\n`);
 }
