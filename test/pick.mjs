@@ -37,7 +37,7 @@ const pressing = (labels) => async (tab) => {
 };
 
 async function pickInSilence(tab) {
-  await tab.run(`button("IV").click()`);
+  await tab.press("IV");
   await sleep(500);
   assert.equal(await tab.run("now()"), -1, "Picking a choir starts the sound.");
 }

@@ -6,7 +6,8 @@ import { network, withChromium } from "./lib/chromium.mjs";
 import { sampleRate } from "./lib/pitch.mjs";
 import { drag } from "./lib/pointer.mjs";
 import { assumeInTime, whenQuiet } from "./lib/retry.mjs";
-import { expectSameSound, perform, withTune } from "./lib/tape.mjs";
+import { expectSameSound, perform } from "./lib/tape.mjs";
+import { withTune } from "./lib/tunes.mjs";
 
 const jagged = { line: "76830141227756564615681765326415", mood: "bright", choirs: 8, tempo: 60 };
 const sweeter = "76831150337757464615681755227426";
@@ -60,7 +61,7 @@ async function keepTime(openTab) {
   assert(parting > 0, "The sweeter line isn't sung.");
 
   const beat = Math.floor(parting);
-  const prepare = (tab) => sweeten(tab).then(() => tab.run(`button("Undo").click()`));
+  const prepare = (tab) => sweeten(tab).then(() => tab.press("Undo"));
   const redo = async (tab) => {
     await tab.run(`reach(${beat - 0.8}).then(() => button("Redo").click())`);
     assumeInTime((await tab.run("breathe().then(now)")) < beat - 0.4);
@@ -101,7 +102,7 @@ async function loseTheConnection(openTab) {
   await withTune(openTab, jagged, async (tab) => {
     network.isOffline = true;
     await sweeten(tab);
-    await tab.expectSoon("it reports the fault", `document.body.textContent.includes("Sweeten couldn't be loaded")`);
+    await tab.expectWords("Sweeten couldn't be loaded");
     network.isOffline = false;
     await sweeten(tab);
     await tab.expectSoon("it gets over the fault", `location.search.includes("${sweeter}")`);

@@ -45,6 +45,7 @@ function installHands() {
     Object.assign(document.querySelector(`input[aria-label=${label}]`), { value }).dispatchEvent(
       new Event("input", { bubbles: true }),
     );
+  window.breathe = () => new Promise((resolve) => setTimeout(resolve, 5));
   window.stall = (seconds) => {
     for (const end = performance.now() + 1000 * seconds; performance.now() < end; );
   };
@@ -65,12 +66,15 @@ async function openTab(sendToBrowser, site) {
     visit: (path) => send("Page.navigate", { url: site + path }),
     install: (script) => send("Page.addScriptToEvaluateOnNewDocument", { source: `(${script})()` }),
     close: () => sendToBrowser("Target.disposeBrowserContext", { browserContextId }),
+    press: (label) => run(`button("${label}").click()`),
     async expectSoon(what, condition) {
       for (let tries = 0; !(await run(condition)); tries += 1) {
         assert(tries < 300, `It never happened that ${what}.`);
         await sleep(100);
       }
     },
+    expectWords: (words) =>
+      tab.expectSoon(`the page says "${words}"`, `document.body.textContent.includes(${JSON.stringify(words)})`),
   };
   await send("Page.enable");
   await tab.install(installHands);

@@ -2,6 +2,7 @@
 // first sample, so a busy machine can make a tape take longer but can't put a gap in it.
 import assert from "node:assert/strict";
 import { sampleRate } from "./pitch.mjs";
+import { withTune } from "./tunes.mjs";
 
 // This runs on the audio thread.
 function defineRecorder() {
@@ -52,35 +53,26 @@ function installRecorder(recorderSource) {
     });
 
   window.now = () => (start === undefined ? -1 : context.currentTime - start);
-  window.breathe = () => new Promise((resolve) => setTimeout(resolve, 5));
   window.reach = async (time) => {
     for (const deadline = Date.now() + 60_000; now() < time && Date.now() < deadline; ) await breathe();
   };
 }
 
-export async function withTune(openTab, { line, mood, choirs, tempo }, use) {
-  const tab = await openTab();
-  try {
-    await tab.send("Emulation.setDeviceMetricsOverride", { width: 390, height: 800, deviceScaleFactor: 1, mobile: false });
-    await tab.send("Page.setBypassCSP", { enabled: true });
-    await tab.send("Page.setDownloadBehavior", { behavior: "deny" });
-    await tab.install(`() => (${installRecorder})(${defineRecorder})`);
-    await tab.visit(`/?line=${line}&mood=${mood}&tempo=${tempo}`);
-    await tab.expectSoon("the tune loads", `document.querySelector("[aria-label=Tempo]")?.value === "${tempo}"`);
-    await tab.run(`slide("Choirs", ${choirs})`);
-    return await use(tab);
-  } finally {
-    await tab.close();
-  }
+// The page's content policy would refuse the recorder's script.
+async function attachRecorder(tab) {
+  await tab.send("Page.setBypassCSP", { enabled: true });
+  await tab.install(`() => (${installRecorder})(${defineRecorder})`);
 }
+
+const withTape = (openTab, tune, use) => withTune(openTab, tune, use, attachRecorder);
 
 const bytesAt = async (url) => (await fetch(url)).arrayBuffer();
 
 // Calls `prepare` with the tab, presses Sing, calls `act`, and returns the first `seconds` of the sound.
 export const perform = (openTab, tune, seconds, act = async () => {}, prepare = async () => {}) =>
-  withTune(openTab, tune, async (tab) => {
+  withTape(openTab, tune, async (tab) => {
     await prepare(tab);
-    await tab.run(`button("Sing").click()`);
+    await tab.press("Sing");
     await act(tab);
 
     const size = Math.round(seconds * sampleRate);
@@ -91,7 +83,7 @@ export const perform = (openTab, tune, seconds, act = async () => {}, prepare = 
 
 // What Save audio gives, from its first note. No clock has a part in that, so it's in strict time.
 export const save = (openTab, tune) =>
-  withTune(openTab, tune, async (tab) => {
+  withTape(openTab, tune, async (tab) => {
     const both = new Int16Array(await bytesAt(await tab.run("savedFileAsUrl()")), 44 + 4 * 0.06 * sampleRate);
     return Float32Array.from({ length: both.length / 2 }, (_, i) => both[2 * i] / 32767);
   });
