@@ -5,7 +5,7 @@ import ./performance { ChoirCount }
 import ./playhead { Plan, Tempo }
 import ./round { Choir, Round }
 import ./songbook { Song }
-import ./sound_helpers { both_ears, has_pitch, loudness, power, strength_of_pitch }
+import ./sound_helpers { both_ears, has_pitch, listen, loudness, power, strength_of_pitch }
 import ./synth { without_echo }
 import ./vowels { samples_in }
 
@@ -25,12 +25,6 @@ fn start(plan: Plan) -> Player {
   var player = Player()
   expect player.obey(:sing(Playhead(plan))) is none
   player
-}
-
-fn listen(edit player: Player, seconds: F64) -> List<F64> {
-  var block = List.filled(2 * samples_in(seconds), F32(0))
-  player.fill(edit block)
-  both_ears(block.map(sample => F64(sample)))
 }
 
 // Plays on, and returns each millisecond by which `watch` has changed.
@@ -77,7 +71,7 @@ test "a new line is heard from the next whole beat" {
   _ = listen(edit player, F64(let_go) / 1000.0)
   _ = player.obey(:sing(Playhead(solo("7".repeat(32), 60))))
   expect changes(edit player, 5000 - let_go, bass) == [5000 - let_go]
-  expect has_pitch(listen(edit player, 0.5), 53)
+  expect has_pitch(both_ears(listen(edit player, 0.5)), 53)
 }
 
 test "a new tempo holds from the next half beat, and each note of the stair keeps to it" {
@@ -93,23 +87,24 @@ test "a new tempo holds from the next half beat, and each note of the stair keep
 
 test "after a stop in the second note, the third isn't heard, and then all six are" {
   var player = start(stair(60))
-  singing = listen(edit player, 0.8)
+  singing = both_ears(listen(edit player, 0.8))
   var cut_short = player.obey(:stop) else panic("it had begun")
   _ = listen(edit player, 0.2)
-  expect strength_of_pitch(listen(edit player, 0.5), 48) < strength_of_pitch(singing, 44) / 10.0
+  expect strength_of_pitch(both_ears(listen(edit player, 0.5)), 48)
+    < strength_of_pitch(singing, 44) / 10.0
   _ = listen(edit player, 3.0)
-  expect loudness(listen(edit player, 5.0)) < loudness(singing) / 1000.0
+  expect loudness(both_ears(listen(edit player, 5.0))) < loudness(singing) / 1000.0
 
   cut_short.resume(stair(60))
   _ = player.obey(:sing(cut_short))
-  for pitch in stair_pitches { expect has_pitch(listen(edit player, 0.5), pitch) }
+  for pitch in stair_pitches { expect has_pitch(both_ears(listen(edit player, 0.5)), pitch) }
 }
 
 test "a device that wakes late joins in on the beat that the page has got to" {
   var player = start(stair(60)), shown = Playhead(stair(60))
   for _ in 0..samples_in(1.7) { _ = shown.step() }
   expect player.obey(:sing(shown)) is none
-  expect has_pitch(listen(edit player, 0.5), 48)
+  expect has_pitch(both_ears(listen(edit player, 0.5)), 48)
 }
 
 // The choirs enter a beat apart, and each sings for one beat a lap, so they're heard one at a time.
@@ -127,9 +122,7 @@ fn hear_laps(laps: Int, plans: [Plan]) -> List<List<F64>> {
       _ = player.obey(:sing(Playhead(plan)))
     }
 
-    var block = List.filled(2 * samples_in(1.0), F32(0))
-    player.fill(edit block)
-    beats.push(block.map(sample => F64(sample)))
+    beats.push(listen(edit player, 1.0))
   }
 
   beats
@@ -201,7 +194,7 @@ test "a pick is heard from the next whole beat" {
   var left_alone = copy player
   _ = player.obey(:sing(Playhead(Plan { ..plan, picked: 1 })))
   expect listen(edit player, 5.0 - pressed) == listen(edit left_alone, 5.0 - pressed)
-  expect listen(edit player, 0.001) != listen(edit left_alone, 0.001)
+  expect both_ears(listen(edit player, 0.001)) != both_ears(listen(edit left_alone, 0.001))
 }
 
 test "after a pause, the pick is the latest one, from the first note" {
@@ -218,7 +211,7 @@ test "after a pause, the pick is the latest one, from the first note" {
 test "with no choir picked, the round sounds just as it always has" {
   set_time_limit(120s)
   var player = start(opening_tune()), bytes = List<u8>()
-  for sample in listen(edit player, 34.0) {
+  for sample in both_ears(listen(edit player, 34.0)) {
     bytes.put_le16(u16.wrap((sample * 16_000.0).round().to_int_clamped()))
   }
 

@@ -3,7 +3,7 @@ import ./entrances { allows_shift }
 import ./scale { Scale }
 import ./sound_helpers { loudness, strength_at }
 
-fn listen(edit singer: Singer, waves: Waves, count: Int) -> List<F64> {
+fn next_samples(edit singer: Singer, waves: Waves, count: Int) -> List<F64> {
   var samples = List<F64>()
   for _ in 0..count { samples.push(singer.next_sample(waves)) }
   samples
@@ -15,7 +15,7 @@ test "a singer is in tune and at the level asked for, and then falls silent" {
   for (pitch, hertz) in [(32, 51.91), (57, 220.0), (69, 440.0), (84, 1046.5)] {
     for syllable in Syllable.all {
       singer.sing(Tone { pitch, syllable, starts_note: true }, 0.1)
-      held = listen(edit singer, waves, 24_000)[8000..]
+      held = next_samples(edit singer, waves, 24_000)[8000..]
       expect loudness(held).is_near(0.1, 0.003)
       for semitone in [0.944, 1.059] {
         expect strength_at(held, hertz) > 3.0 * strength_at(held, hertz * semitone)
@@ -24,7 +24,7 @@ test "a singer is in tune and at the level asked for, and then falls silent" {
   }
 
   singer.rest()
-  expect loudness(listen(edit singer, waves, 32_000)[24_000..]) == 0.0
+  expect loudness(next_samples(edit singer, waves, 32_000)[24_000..]) == 0.0
 }
 
 test "a singer reaches both ends of every scale, however it's shifted" {
@@ -35,7 +35,7 @@ test "a singer reaches both ends of every scale, however it's shifted" {
       if not allows_shift(scale, shift) { continue }
       for pitch in [scale.pitch(-shift) - 12, scale.pitch(8 + shift) + 12] {
         singer.sing(Tone { pitch, syllable: :ia, starts_note: true }, 0.1)
-        expect loudness(listen(edit singer, waves, 8000)) > 0.05
+        expect loudness(next_samples(edit singer, waves, 8000)) > 0.05
       }
     }
   }
@@ -70,11 +70,11 @@ test "the shortest rest is heard, and the next note begins in tune" {
   var rng = random.new(1), singer = Singer(edit rng)
   waves = Waves()
   singer.sing(note(50), 0.1)
-  _ = listen(edit singer, waves, shortest_tick)
+  _ = next_samples(edit singer, waves, shortest_tick)
   singer.rest()
-  expect loudness(listen(edit singer, waves, shortest_tick)[shortest_tick / 2..]) < 0.005
+  expect loudness(next_samples(edit singer, waves, shortest_tick)[shortest_tick / 2..]) < 0.005
   singer.sing(note(70), 0.1)
-  _ = listen(edit singer, waves, 100)
+  _ = next_samples(edit singer, waves, 100)
   expect is_in_tune(singer, 70)
 }
 
@@ -82,8 +82,9 @@ test "a long note sounds just as if it had one cue" {
   var rng = random.new(1), cued = Singer(edit rng)
   waves = Waves()
   cued.sing(note(60), 0.1)
-  _ = listen(edit cued, waves, shortest_tick)
+  _ = next_samples(edit cued, waves, shortest_tick)
   var left_alone = copy cued
   cued.sing(Tone { ..note(60), starts_note: false }, 0.1)
-  expect listen(edit cued, waves, shortest_tick) == listen(edit left_alone, waves, shortest_tick)
+  expect next_samples(edit cued, waves, shortest_tick)
+    == next_samples(edit left_alone, waves, shortest_tick)
 }

@@ -1,5 +1,30 @@
 import math { tau }
-import ./vowels { sample_rate }
+import ./player { Player }
+import ./synth { Synth }
+import ./vowels { sample_rate, samples_in }
+
+pub trait Source { play_into(edit self, edit block: [F32]) }
+
+pub Player is Source { fn play_into(edit self, edit block: [F32]) { @fill(edit block) } }
+pub Synth is Source { fn play_into(edit self, edit block: [F32]) { @fill(edit block) } }
+
+// Plays on, and returns the left and right samples by turns.
+pub fn listen<T: Source>(edit source: T, seconds: F64) -> List<F64> {
+  var block = List.filled(2 * samples_in(seconds), F32(0))
+  source.play_into(edit block)
+  block.map(sample => F64(sample))
+}
+
+// These two make one channel of the samples that come by turns. A pitch is measured in just one.
+pub fn both_ears(samples: [F64]) -> List<F64> {
+  samples.chunks(2).map(frame => frame[0] + frame[1])
+}
+
+pub type Ear = left | right
+
+pub fn one_ear(samples: [F64], ear: Ear) -> List<F64> {
+  samples.chunks(2).map(frame => frame[Int(ear)])
+}
 
 pub fn power(samples: [F64]) -> F64 { math.dot(samples, samples) / F64(samples.size) }
 pub fn loudness(samples: [F64]) -> F64 { power(samples).sqrt() }
@@ -27,8 +52,4 @@ pub fn strength_of_pitch(samples: [F64], pitch: Int) -> F64 {
 pub fn has_pitch(samples: [F64], pitch: Int) -> Bool {
   beside = max(strength_of_pitch(samples, pitch - 1), strength_of_pitch(samples, pitch + 1))
   strength_of_pitch(samples, pitch) > 3.0 * beside
-}
-
-pub fn both_ears(samples: [F64]) -> List<F64> {
-  samples.chunks(2).map(frame => frame[0] + frame[1])
 }

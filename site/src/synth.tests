@@ -1,16 +1,10 @@
+import ./entrances { Tune }
 import ./helpers { tune_of }
 import ./performance { Performance }
 import ./round { Round }
 import ./songbook { Song }
-import ./sound_helpers { both_ears, has_pitch, loudness, power }
+import ./sound_helpers { Ear, both_ears, has_pitch, listen, loudness, one_ear, power }
 import ./voices { Tone, silence }
-import ./vowels { samples_in }
-
-fn listen(edit synth: Synth, seconds: F64) -> List<F64> {
-  var block = List.filled(2 * samples_in(seconds), F32(0))
-  synth.fill(edit block)
-  block.map(sample => F64(sample))
-}
 
 fn solo(voice: Voice, pitch: Int = 60) -> Cue {
   var chord = silence
@@ -39,28 +33,35 @@ test "each of the forty voices is heard with a fortieth of the power" {
   }
 }
 
+// Returns each tick of the round, until all forty have sung a lap together.
+fn hear_round(tune: Tune, picked: Choir? = none) -> List<List<F64>> {
+  round = Round(tune)
+  var performance = Performance(round), synth = Synth(), ticks = List<List<F64>>(), full_ticks = 0
+  while full_ticks < 32 {
+    synth.begin(Cue(performance, picked: picked))
+    ticks.push(listen(edit synth, 0.3))
+    if performance.choirs_singing == 8 { full_ticks += 1 }
+    performance.advance(round, 8)
+  }
+
+  ticks
+}
+
 // The worst case is the last, where all forty hold one note.
 test "from five voices to forty, the choir can be heard and doesn't need the limiter" {
   set_time_limit(120s)
-  round = Round(each(Song.evensong.tune(), Song.tallis.tune(), tune_of("5".repeat(32))))
-  var performance = Performance(round), synth = Synth(), full_ticks = 0
-  while full_ticks < 32 {
-    synth.begin(Cue(performance))
-
-    heard = listen(edit synth, 0.3)
-    expect 0.04 < loudness(heard) < 0.3
-    expect heard.all(sample => sample.abs() < 0.88)
-    if performance.choirs_singing == 8 { full_ticks += 1 }
-    performance.advance(round, 8)
+  for tick in hear_round(each(Song.evensong.tune(), Song.tallis.tune(), tune_of("5".repeat(32)))) {
+    expect 0.04 < loudness(tick) < 0.3
+    expect tick.all(sample => sample.abs() < 0.88)
   }
 }
 
 test "the third choir is heard on the left, and the seventh on the right" {
-  (voice, side) = each((14, 0), (34, 1))
+  (voice, near, far) = each((14, Ear.left, Ear.right), (34, Ear.right, Ear.left))
   var synth = Synth()
   synth.begin(solo(voice))
-  frames = listen(edit synth, 0.1).chunks(2).map(frame => (frame[side], frame[1 - side]))
-  expect loudness(frames.map(frame => frame.0)) > 3.0 * loudness(frames.map(frame => frame.1))
+  heard = listen(edit synth, 0.1)
+  expect loudness(one_ear(heard, near)) > 3.0 * loudness(one_ear(heard, far))
 }
 
 test "the hall rings on after the singers stop, and then is quiet" {
@@ -139,15 +140,6 @@ test "a pick only turns a singer's wave up or down, and does so gradually" {
 test "with a choir picked, the round seldom needs the limiter" {
   set_time_limit(120s)
   (tune, allowed) = each((Song.evensong.tune(), 0), (tune_of("5".repeat(32)), 1))
-  round = Round(tune)
-  picked = each(0, 2, 6)
-  var performance = Performance(round), synth = Synth(), full_ticks = 0, loud_ticks = 0
-  while full_ticks < 32 {
-    synth.begin(Cue(performance, picked: picked))
-    if listen(edit synth, 0.3).any(sample => sample.abs() >= 0.88) { loud_ticks += 1 }
-    if performance.choirs_singing == 8 { full_ticks += 1 }
-    performance.advance(round, 8)
-  }
-
-  expect loud_ticks <= allowed
+  ticks = hear_round(tune, picked: each(0, 2, 6))
+  expect ticks.count(tick => tick.any(sample => sample.abs() >= 0.88)) <= allowed
 }
