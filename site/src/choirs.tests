@@ -1,7 +1,7 @@
 import test_tabs { BrowserTab, css, open_tab, wait }
 import ./entrances { Tune }
 import ./geometry { line_path, notes_path }
-import ./page_helpers { Hand, draw, has_style, open_for, picked_choirs, press_at }
+import ./page_helpers { Hand, draw, has_style, open_for, picked_choirs, press_at, verdict }
 import ./scale { Scale }
 import ./songbook { Song }
 import ./words { trial_words }
@@ -81,7 +81,7 @@ test "picking a choir shows what it chose from, and marks its clashes" {
   tab = open_tab("/")
   tab.click("Choir IV")
   expect tab.is_visible("Choir IV tried 91 ways in") and tab.count(css(".square")) == 91
-  expect tab.texts(css(".verdict")) == ["The best is 10 beats later, 1 step down: 2 clashes."]
+  expect verdict(tab) == "The best is 10 beats later, 1 step down: 2 clashes."
   expect tab.texts(css(".square")).filter_map(text => text.to_int()).min() == 2
   expect tab.attribute(css(".square.best"), "transform") == "translate(114 170)"
   expect tab.texts(css(".taken")) == ["taken by choir II", "taken by choir III"]
@@ -104,7 +104,7 @@ test "pointing at a square shows where that entrance would clash" {
   tab.click("Clear")
   draw(tab, [(0, 3), (1, 3), (2, 4), (3, 4)])
   tab.hover(css(".square[transform='translate(152 17)']"))
-  expect tab.texts(css(".verdict")) == ["1 beat later, as drawn: 2 clashes."]
+  expect verdict(tab) == "1 beat later, as drawn: 2 clashes."
   expect tab.texts(css(".clash")) == ["1", "1"]
   expect tab.attribute(css(".clash:first-of-type"), "transform") == "translate(104 -194)"
   tab.hover(css("h1"))
@@ -133,7 +133,7 @@ test "Tab reaches the map of entrances, and an arrow points at a square" {
   tab = open_tab("/")
   tab.press_in("Choir VIII", "tab")
   tab.press("left")
-  expect tab.texts(css(".verdict")) == ["4 beats later, 2 steps up: 7 clashes."]
+  expect verdict(tab) == "4 beats later, 2 steps up: 7 clashes."
   expect tab.count(css(".clash")) == 7 and tab.texts(css(".square.pointed")) == ["7"]
   tab.press("shift+tab")
   expect tab.count(css(".clash, .square.pointed")) == 0
@@ -153,7 +153,7 @@ test "the arrow keys visit every entrance on the map, and no other" {
   var seen = Set<Text>()
   for column in 0..7 {
     for _ in choir..16 {
-      seen.add(tab.texts(css(".verdict"))[0])
+      seen.add(verdict(tab))
       tab.press(if column % 2 == 0 { "down" } else { "up" })
     }
 
@@ -176,7 +176,7 @@ test "choir I stands out when it's picked, and the map behaves as if none were" 
 
   tab.press_in("Choir VIII", "tab")
   tab.press("left")
-  expect tab.texts(css(".verdict")) == ["4 beats later, 2 steps up: 7 clashes."]
+  expect verdict(tab) == "4 beats later, 2 steps up: 7 clashes."
   expect tab.count(css(".marked.choir-1 .clash")) == 7
 
   tab.click("Sing")

@@ -1,6 +1,6 @@
 import test_tabs { BrowserTab, becomes_true, css, open_tab, wait }
 import ./helpers { tune_of }
-import ./page_helpers { draw, has_style, shows_line }
+import ./page_helpers { caption, draw, has_style, headline, shows_line }
 import ./round { Round }
 
 with test_tabs
@@ -14,7 +14,6 @@ fn start_singing() -> BrowserTab {
   tab
 }
 
-fn caption(tab: BrowserTab) -> List<Text> { tab.texts(css(".caption p")) }
 fn open_mouths(tab: BrowserTab) -> Int { tab.count(css(".singer[data-syllable]")) }
 
 // Evensong's delays are 4, 7, 10, 13, 3, 14 and 5, in a lap of 16 beats.
@@ -33,7 +32,7 @@ test "each choir enters on the beat that the caption promises" {
     wait(500ms)
   }
 
-  expect caption(tab)[0] == "40 voices are singing"
+  expect headline(tab) == "40 voices are singing"
   expect tab.count(css(".gallery.joined")) == 8
 }
 
@@ -58,7 +57,7 @@ test "a pause lasts through a new line, and the singing goes on from the beat th
   tab.click("Pause")
   draw(tab, [(0, 4)])
   wait(20s)
-  expect caption(tab)[0] == "Paused" and open_mouths(tab) == 0
+  expect headline(tab) == "Paused" and open_mouths(tab) == 0
   tab.click("Undo")
   tab.click("Sing")
   expect has_style(tab, ".beam", "rotate: 112.5deg") and open_mouths(tab) == 10
@@ -71,7 +70,7 @@ test "the round goes on while the line is redrawn" {
   draw(tab, [(0, 8), (7, 1)])
   wait(2s)
   expect shows_line(tab, "87654321666666--44445577553333--")
-  expect caption(tab)[0] == "40 voices are singing" and has_style(tab, ".beam", "rotate: 225deg")
+  expect headline(tab) == "40 voices are singing" and has_style(tab, ".beam", "rotate: 225deg")
 
   // Back at the top, the lead sings the new first note, on the outermost ring.
   wait(6s)
@@ -84,7 +83,7 @@ test "choirs can be sent away, and the round can start again" {
   wait(14s)
   tab.type("Choirs", "2")
   wait(20s)
-  expect caption(tab)[0] == "10 voices are singing"
+  expect headline(tab) == "10 voices are singing"
   expect tab.count(css(".gallery.absent")) == 6
   tab.click("Start again from one choir")
   tab.click("Start again from one choir")
@@ -113,9 +112,9 @@ test "a blank ceiling stops the choir, and the first stroke starts it" {
   wait(8s)
   tab.click("Erase")
   tab.click("Clear")
-  expect caption(tab)[0] == "The ceiling is blank" and tab.is_disabled("Sing")
+  expect headline(tab) == "The ceiling is blank" and tab.is_disabled("Sing")
   draw(tab, [(0, 2), (5, 2)])
-  expect caption(tab)[0] == "5 voices are singing" and open_mouths(tab) == 5
+  expect headline(tab) == "5 voices are singing" and open_mouths(tab) == 5
 }
 
 test "a pause in either half of a beat ends at the start of that beat" {

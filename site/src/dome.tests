@@ -33,9 +33,7 @@ test "a stroke becomes notes, the eraser makes rests, and each can be undone" {
 
 test "Escape abandons a stroke" {
   tab = open_blank_ceiling()
-  point_to(tab, 0, 4)
-  tab.pointer_down()
-  point_to(tab, 2, 4)
+  begin_stroke(tab, [(0, 4), (2, 4)])
   expect shows_line(tab, "444")
   expect tab.is_visible("Let go, and the choirs will learn it")
   tab.press("escape")
@@ -177,9 +175,7 @@ test "a second finger neither draws nor ends the stroke, and an interruption aba
 
 test "a stroke is kept if another window takes the focus" {
   tab = open_blank_ceiling()
-  point_to(tab, 0, 4)
-  tab.pointer_down()
-  point_to(tab, 2, 4)
+  begin_stroke(tab, [(0, 4), (2, 4)])
   tab.hide()
   tab.show()
   point_to(tab, 5, 4)
@@ -205,9 +201,7 @@ test "a stroke outlasts whatever else is done meanwhile, or is one Undo away" {
     :tap("Clear"),
   )
   tab = open_tab("/?line=--1-----------------------------")
-  point_to(tab, 4, 4)
-  tab.pointer_down()
-  point_to(tab, 6, 4)
+  begin_stroke(tab, [(4, 4), (6, 4)])
   match interruption {
     :other_window => {
       tab.hide()

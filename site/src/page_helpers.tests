@@ -68,6 +68,16 @@ pub fn kept_marks(tab: BrowserTab) -> List<Int> {
   })
 }
 
+// The lines under the dome, which begin with the headline and the hint.
+pub fn caption(tab: BrowserTab) -> List<Text> { tab.texts(css(".caption p")) }
+pub fn headline(tab: BrowserTab) -> Text { caption(tab)[0] }
+
+// The line above the map of entrances.
+pub fn verdict(tab: BrowserTab) -> Text {
+  [line] = tab.texts(css(".verdict")) else panic("the page doesn't have just one verdict")
+  line
+}
+
 pub fn picked_choirs(tab: BrowserTab) -> List<Text> {
   tab.texts(css(".numeral[aria-pressed=true]"))
 }

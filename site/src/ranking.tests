@@ -1,6 +1,6 @@
 import test_tabs { BrowserTab, css, open_tab, wait }
 import ./geometry { Point }
-import ./page_helpers { begin_stroke, high_stroke, open_for, picked_choirs, press_at, shows_line }
+import ./page_helpers { begin_stroke, high_stroke, open_for, picked_choirs, press_at, shows_line, verdict }
 import ./songbook { Song }
 import ./words { delay_words, shift_words }
 
@@ -10,8 +10,6 @@ const map = ".ranking"
 const best = "The best is 4 beats later, 3 steps up: 0 clashes."
 const thirteen = "13 beats later, 1 step down: 5 clashes."
 const two = "2 beats later, as drawn: 3 clashes."
-
-fn verdict(tab: BrowserTab) -> Text { tab.texts(css(".verdict"))[0] }
 
 fn middle_of(delay: Int, shift: Int) -> (F64, F64) {
   (F64(left_of(shift) + square_width / 2), F64(top_of(delay) + square_height / 2))

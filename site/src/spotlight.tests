@@ -1,9 +1,7 @@
-import test_tabs { BrowserTab, css, open_tab, wait }
-import ./page_helpers { draw, picked_choirs }
+import test_tabs { css, open_tab, wait }
+import ./page_helpers { draw, headline, picked_choirs }
 
 with test_tabs
-
-fn headline(tab: BrowserTab) -> Text { tab.texts(css(".caption p"))[0] }
 
 test "the page says that a pick can be heard, and picking neither starts nor stops the singing" {
   set_time_limit(120s)

@@ -1,5 +1,5 @@
 import test_tabs { BrowserTab, css, open_tab }
-import ./page_helpers { begin_stroke, draw, high_stroke, kept_marks, point_to, shows_line }
+import ./page_helpers { begin_stroke, caption, draw, high_stroke, kept_marks, shows_line }
 
 with test_tabs
 
@@ -40,9 +40,7 @@ test "a reload and a link have the same half beats kept" {
 test "drawing and erasing free just the half beats that they change" {
   tab = open_with_a_kept_note()
   tab.click("Draw")
-  point_to(tab, 7, 4)
-  tab.pointer_down()
-  point_to(tab, 6, 5)
+  begin_stroke(tab, [(7, 4), (6, 5)])
   expect kept_marks(tab) == [8]
   tab.pointer_up()
   expect kept_marks(tab) == [8] and shows_line(tab, "33313354666666--44445577553333--")
@@ -78,7 +76,7 @@ test "erasing the last note chooses Draw, which stays chosen when the line comes
   tab.click("Erase")
   draw(tab, [(0, 5), (1, 5)])
   expect tools(tab) == ("Draw", ["Erase", "Keep"])
-  expect tab.texts(css(".caption p"))
+  expect caption(tab)
     == ["The ceiling is blank", "Drag around the dome: outward for higher notes, inward for lower."]
   draw(tab, high_stroke)
   expect shows_line(tab, "--8888888")

@@ -1,7 +1,7 @@
 import test_tabs { BrowserTab, css, open_tab, wait }
 import ./geometry { notes_path }
 import ./helpers { tune_of }
-import ./page_helpers { kept_marks, point_to, shows_line }
+import ./page_helpers { begin_stroke, kept_marks, shows_line }
 import ./songbook { Song }
 
 with test_tabs
@@ -102,8 +102,7 @@ fn meddle(tab: BrowserTab, meddling: Meddling) {
     :kept => tab.press_in(css("#ceiling"), "k")
     :tempo => tab.type("Tempo", "60")
     :stroke => {
-      point_to(tab, 0, 8)
-      tab.pointer_down()
+      begin_stroke(tab, [(0, 8)])
       tab.press("escape")
       tab.pointer_up()
     }
@@ -150,8 +149,7 @@ test "the answer is dropped if a stroke begins first, or if what it depends on c
 
 test "a stroke that's under way is finished, and sweetened with the rest" {
   tab = open_tab("/?line=33313344666666--44445577553331--")
-  point_to(tab, 29, 3)
-  tab.pointer_down()
+  begin_stroke(tab, [(29, 3)])
   tab.tap("Sweeten")
   tab.pointer_up()
   wait(100ms)
