@@ -1,6 +1,8 @@
 import test_tabs { BrowserTab, css, open_tab }
+import ./deeds { Deed, carry_out }
 import ./page_helpers {
-  Hand, begin_stroke, draw, high_stroke, kept_marks, low_stroke, open_for, point_to, shows_line,
+  Hand, begin_stroke, draw, high_stroke, kept_marks, let_go, low_stroke, open_for, point_to,
+  shows_line,
 }
 import ./songbook { Song }
 
@@ -122,7 +124,7 @@ test "a stroke leaves no trace, whichever hand and tool make it and however it's
       }
 
       point_to(tab, 11, 8, hand)
-      if hand == :finger { tab.finger_up() } else { tab.pointer_up() }
+      let_go(tab, hand)
       expect_no_trace_of_a_stroke(tab)
     }
   }
@@ -182,11 +184,9 @@ test "a stroke is kept if another window takes the focus" {
   expect shows_line(tab, "444")
 }
 
-type Interruption = other_window | key(Text) | tap(Text)
-
 test "a stroke outlasts whatever else is done meanwhile, or is one Undo away" {
   set_time_limit(120s)
-  interruption: Interruption = each(
+  interruption: Deed = each(
     :other_window,
     :key("up"),
     :key("backspace"),
@@ -202,15 +202,7 @@ test "a stroke outlasts whatever else is done meanwhile, or is one Undo away" {
   )
   tab = open_tab("/?line=--1-----------------------------")
   begin_stroke(tab, [(4, 4), (6, 4)])
-  match interruption {
-    :other_window => {
-      tab.hide()
-      tab.show()
-    }
-    :key(name) => tab.press(name)
-    :tap(label) => tab.tap(label)
-  }
-
+  carry_out(tab, [interruption])
   tab.pointer_up()
   if interruption is :key("up") | :tap("Lament" | "Clear") { tab.click("Undo") }
   expect shows_line(tab, "--1-444")

@@ -1,4 +1,5 @@
 import test_tabs { BrowserTab, css, open_tab, wait }
+import ./deeds { Deed, carry_out }
 import ./page_helpers { kept_marks, shows_line }
 import ./songbook { Song }
 
@@ -76,8 +77,6 @@ test "a draft that was saved before links had choirs and kept notes still opens"
   expect tab.value("Choirs") == "8" and kept_marks(tab) == []
 }
 
-type Edit = raise_note | erase_note | keep_note | undo | mood(Scale) | tempo(Tempo) | choirs(Int)
-
 fn settings(tab: BrowserTab) -> (Text?, List<Text>, Text, Text, List<Int>) {
   line = tab.attribute(css(".line.choir-0 .notes"), "d")
   pressed = tab.texts(css(".controls [aria-pressed=true]"))
@@ -87,20 +86,19 @@ fn settings(tab: BrowserTab) -> (Text?, List<Text>, Text, Text, List<Int>) {
 // The address is written at 0 ms and at 400 ms, so the change comes in either of its rests.
 test "however soon a reload comes, the page and its address keep every kind of change" {
   set_time_limit(120s)
-  change: Edit =
-    each(:raise_note, :erase_note, :keep_note, :undo, :mood(:open), :tempo(110), :choirs(3))
+  change: Deed = each(
+    :key("up"),
+    :key("backspace"),
+    :key("k"),
+    :key("ctrl+z"),
+    :click("Open"),
+    :set("Tempo", 110),
+    :set("Choirs", 3),
+  )
   tab = open_tab("/")
   for _ in 0..2 { tab.press_in(css("#ceiling"), "up") }
   wait(each(0ms, 500ms))
-  match change {
-    :raise_note => tab.press("up")
-    :erase_note => tab.press("backspace")
-    :keep_note => tab.press("k")
-    :undo => tab.press("ctrl+z")
-    :mood(scale) => tab.click(scale.label)
-    :tempo(tempo) => tab.type("Tempo", "{tempo}")
-    :choirs(count) => tab.type("Choirs", "{count}")
-  }
+  carry_out(tab, [change])
 
   before = settings(tab)
   tab.reload()

@@ -47,6 +47,10 @@ pub fn begin_stroke(tab: BrowserTab, path: [(Int, Int)], hand: Hand = :mouse) {
   for (place, step) in path[1..] { point_to(tab, place, step, hand) }
 }
 
+pub fn let_go(tab: BrowserTab, hand: Hand) {
+  if hand == :finger { tab.finger_up() } else { tab.pointer_up() }
+}
+
 pub fn draw(tab: BrowserTab, path: [(Int, Int)]) {
   begin_stroke(tab, path)
   tab.pointer_up()

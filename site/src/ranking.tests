@@ -1,6 +1,7 @@
 import test_tabs { BrowserTab, css, open_tab, wait }
+import ./deeds { Deed, carry_out, key_on_ceiling }
 import ./geometry { Point }
-import ./page_helpers { begin_stroke, high_stroke, open_for, picked_choirs, press_at, shows_line, verdict }
+import ./page_helpers { high_stroke, open_for, picked_choirs, press_at, shows_line, verdict }
 import ./songbook { Song }
 import ./words { delay_words, shift_words }
 
@@ -18,6 +19,11 @@ fn middle_of(delay: Int, shift: Int) -> (F64, F64) {
 fn tap_square(tab: BrowserTab, delay: Int, shift: Int) {
   (x, y) = middle_of(delay, shift)
   press_at(tab, :finger, css(map), x, y)
+}
+
+fn mouse_over(delay: Int, shift: Int) -> Deed {
+  (x, y) = middle_of(delay, shift)
+  :mouse_at(css(map), x, y)
 }
 
 // Pulls the page down from this point of the target, and sees that it has scrolled.
@@ -75,62 +81,12 @@ test "a tapped square stays shown until the map turns to the next choir" {
   expect verdict(tab) == "The best is 7 beats later, 1 step up: 0 clashes."
 }
 
-type Deed =
-  | tap(Text)
-  | tap_disabled_undo
-  | tap_beside_page
-  | tap_axis
-  | click(Text)
-  | keys(target: Text, List<Text>)
-  | set(slider: Text, Text)
-  | drag_tempo
-  | stroke(is_abandoned: Bool)
-  | mouse_over(delay: Int, shift: Int)
-
-fn carry_out(tab: BrowserTab, deed: Deed) {
-  match deed {
-    :tap(target) => tab.tap(target)
-    :tap_disabled_undo => {
-      expect tab.is_disabled("Undo")
-      tools = css(".controls > :first-child")
-      (group, undo) = (tab.bounding_box(tools), tab.bounding_box("Undo"))
-      press_at(tab, :finger, tools, undo.x - group.x + 20.0, undo.y - group.y + 15.0)
-    }
-    :tap_beside_page => {
-      tab.resize(1000, 800)
-      press_at(tab, :finger, css("body"), 20.0, 400.0 - tab.bounding_box(css("body")).y)
-    }
-    :tap_axis => press_at(tab, :finger, css(map), 5.0, 100.0)
-    :click(target) => tab.click(target)
-    :keys(target, keys) => {
-      tab.focus(css(target))
-      for key in keys { tab.press(key) }
-    }
-    :set(slider, value) => tab.type(slider, value)
-    :drag_tempo => {
-      tab.finger_down("Tempo", 140.0, 12.0)
-      tab.finger_move("Tempo", 40.0, 12.0)
-      tab.finger_up()
-      expect tab.value("Tempo") != "75"
-    }
-    :stroke(is_abandoned) => {
-      begin_stroke(tab, high_stroke, :finger)
-      if is_abandoned { tab.press("escape") }
-      tab.finger_up()
-    }
-    :mouse_over(delay, shift) => {
-      (x, y) = middle_of(delay, shift)
-      tab.point_at(css(map), x, y)
-    }
-  }
-}
-
 // Does these things after a tap on the square for 13 beats and one step down.
 fn after_tap(deeds: [Deed]) -> BrowserTab {
   tab = open_for(:finger)
   tap_square(tab, 13, -1)
   expect verdict(tab) == thirteen
-  for deed in deeds { carry_out(tab, deed) }
+  carry_out(tab, deeds)
   tab
 }
 
@@ -142,7 +98,7 @@ test "a tap on anything else puts a tapped square away, even if it does nothing 
     :tap("Tempo"),
     :tap("Choir II"),
     :tap_disabled_undo,
-    :tap_axis,
+    :tap_at(css(map), 5.0, 100.0),  // This is on the axis.
     :tap_beside_page,
   )
   expect verdict(after_tap([deed])) == best
@@ -154,12 +110,12 @@ test "a tapped square goes when the map turns, and doesn't come back when it tur
     [:click("Choir IV"), :click("Choir IV")],
     [:click("Solemn"), :click("Bright")],
     [:click("Clear"), :click("Undo")],
-    [:keys("#ceiling", ["up", "down"])],
-    [:stroke(false), :click("Undo")],
+    [key_on_ceiling("up"), key_on_ceiling("down")],
+    [:stroke(:finger, high_stroke), :click("Undo")],
   )
   tab = after_tap(deeds[..1])
   expect tab.count(css(".square.pointed")) == 0
-  for deed in deeds[1..] { carry_out(tab, deed) }
+  carry_out(tab, deeds[1..])
   expect verdict(tab) == best
 }
 
@@ -167,10 +123,10 @@ test "a tapped square outlasts whatever isn't a tap and doesn't turn the map" {
   set_time_limit(120s)
   deeds: List<Deed> = each(
     [:click("Choir II"), :click("Choir I"), :click("Evensong")],
-    [:keys(map, ["shift+tab"]), :keys("#ceiling", ["k"])],
-    [:set("Choirs", "3"), :drag_tempo],
-    [:stroke(true)],
-    [:mouse_over(13, -1), :click("Draw")],
+    [:key_in(css(map), "shift+tab"), key_on_ceiling("k")],
+    [:set("Choirs", 3), :drag_tempo],
+    [:abandoned_stroke(:finger, high_stroke)],
+    [mouse_over(13, -1), :click("Draw")],
   )
   expect verdict(after_tap(deeds)) == thirteen
 }
@@ -178,8 +134,8 @@ test "a tapped square outlasts whatever isn't a tap and doesn't turn the map" {
 test "the mouse or the keys take over from a tap, and their square goes when they leave" {
   set_time_limit(120s)
   (deed, shown): (Deed, Text) = each(
-    (:mouse_over(2, 0), "2 beats later, as drawn"),
-    (:keys(map, ["right"]), "13 beats later, as drawn"),
+    (mouse_over(2, 0), "2 beats later, as drawn"),
+    (:key_in(css(map), "right"), "13 beats later, as drawn"),
   )
   tab = after_tap([deed])
   expect verdict(tab).starts_with(shown)
@@ -189,13 +145,13 @@ test "the mouse or the keys take over from a tap, and their square goes when the
 
 test "a mouse that's at rest doesn't take over when a swipe brings another square under it" {
   set_time_limit(120s)
-  tab = after_tap([:mouse_over(9, 1)])
+  tab = after_tap([mouse_over(9, 1)])
   tap_square(tab, 13, -1)
   (x, y) = middle_of(3, 2)
   swipe(tab, css(map), x, y)
   wait(1s)
   expect verdict(tab) == thirteen
-  carry_out(tab, :mouse_over(3, 1))
+  carry_out(tab, [mouse_over(3, 1)])
   expect verdict(tab) == "3 beats later, 1 step up: 6 clashes."
 }
 

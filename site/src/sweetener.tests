@@ -1,4 +1,5 @@
 import test_tabs { BrowserTab, css, open_tab, wait }
+import ./deeds { Deed, carry_out, key_on_ceiling }
 import ./geometry { notes_path }
 import ./helpers { tune_of }
 import ./page_helpers { begin_stroke, kept_marks, shows_line }
@@ -92,59 +93,43 @@ test "a kept note stays where it is, and stays kept" {
   expect outcome(tab) == ["The total fell from 30 to 27."]
 }
 
-type Meddling = line | mood | choirs | kept | tempo | stroke | mood_and_back | second_press
-
-fn meddle(tab: BrowserTab, meddling: Meddling) {
-  match meddling {
-    :line => tab.press_in(css("#ceiling"), "up")
-    :mood => tab.click("Solemn")
-    :choirs => tab.type("Choirs", "7")
-    :kept => tab.press_in(css("#ceiling"), "k")
-    :tempo => tab.type("Tempo", "60")
-    :stroke => {
-      begin_stroke(tab, [(0, 8)])
-      tab.press("escape")
-      tab.pointer_up()
-    }
-    :mood_and_back => for label in ["Solemn", "Bright"] { tab.click(label) }
-    :second_press => tab.click("Sweeten")
-  }
-}
-
 test "the fall is shown until the line, the mood or the number of choirs changes" {
   set_time_limit(120s)
-  meddling = each(Meddling.all)
+  (deeds, expected): (List<Deed>, List<Text>) = each(
+    ([key_on_ceiling("up")], []),
+    ([:click("Solemn")], []),
+    ([:click("Solemn"), :click("Bright")], []),
+    ([:set("Choirs", 7)], []),
+    ([key_on_ceiling("k")], [evensong_fell]),
+    ([:abandoned_stroke(:mouse, [(0, 8)])], [evensong_fell]),
+    ([:set("Tempo", 60)], [evensong_fell]),
+    ([:click("Sweeten")], [evensong_fell, nothing_better]),
+  )
   tab = open_tab("/")
   press_and_wait(tab)
-  meddle(tab, meddling)
+  carry_out(tab, deeds)
   wait(10s)
-  expected: List<Text> = match meddling {
-    :kept | :tempo | :stroke => [evensong_fell]
-    :second_press => [evensong_fell, nothing_better]
-    :line | :mood | :choirs | :mood_and_back => []
-  }
-
   expect outcome(tab) == expected and tab.count(css(".vacated")) == min(expected.size, 1)
 }
 
 test "the answer is dropped if a stroke begins first, or if what it depends on changes" {
   set_time_limit(120s)
-  meddling = each(Meddling.all)
+  evensong = Song.evensong.spelling
+  (deeds, line, expected): (List<Deed>, Text, List<Text>) = each(
+    ([key_on_ceiling("up")], "43313344666666--44445577553333--", []),
+    ([:click("Solemn")], evensong, []),
+    ([:click("Solemn"), :click("Bright")], evensong, []),
+    ([:set("Choirs", 7)], evensong, []),
+    ([key_on_ceiling("k")], evensong, []),
+    ([:abandoned_stroke(:mouse, [(0, 8)])], evensong, []),
+    ([:set("Tempo", 60)], sweeter_evensong, [evensong_fell]),
+    ([:click("Sweeten")], sweeter_evensong, [evensong_fell]),
+  )
   tab = open_tab("/")
   tab.click("Sweeten")
-  meddle(tab, meddling)
+  carry_out(tab, deeds)
   wait(1s)
-  if meddling is :tempo | :second_press {
-    expect shows_line(tab, sweeter_evensong) and outcome(tab) == [evensong_fell]
-  } else {
-    line = if meddling == :line {
-      "43313344666666--44445577553333--"
-    } else {
-      Song.evensong.spelling
-    }
-
-    expect shows_line(tab, line) and outcome(tab) == []
-  }
+  expect shows_line(tab, line) and outcome(tab) == expected
 }
 
 test "a stroke that's under way is finished, and sweetened with the rest" {
