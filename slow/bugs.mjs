@@ -64,15 +64,15 @@ export const bugs = [
   // In the page's wiring. The first build planted such bugs but didn't list them, so these are
   // worked out from the checks that it added for them, in commit 9d0b90c.
   { title: "the map's shifts are labeled backward",
-    file: "ranking.stet", caughtBy: ["choirs.tests"],
+    file: "ranking.stet", caughtBy: ["ranking.tests"],
     from: "x={left_of(shift) +",
     to: "x={left_of(-shift) +" },
   { title: "the map's delays are labeled one too high",
-    file: "ranking.stet", caughtBy: ["choirs.tests"],
+    file: "ranking.stet", caughtBy: ["ranking.tests"],
     from: "\"{delay}\"",
     to: "\"{delay + 1}\"" },
   { title: "the best entrance is colored as the harshest",
-    file: "ranking.stet", caughtBy: ["choirs.tests"],
+    file: "ranking.stet", caughtBy: ["ranking.tests"],
     from: "\"{harshness}%\"",
     to: "\"{100 - harshness}%\"" },
   { title: "a live cue shares the power among one choir",
@@ -258,7 +258,7 @@ export const bugs = [
     from: "picked: spotlight.picked",
     to: "picked: spotlight.picked.map(_ => 7)" },
   { title: "a pick of choir I takes over the map",
-    file: "spotlight.stet", caughtBy: ["choirs.tests"],
+    file: "spotlight.stet", caughtBy: ["ranking.tests"],
     from: "Choir = @chooser else",
     to: "Choir = @picked else" },
 

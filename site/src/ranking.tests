@@ -1,7 +1,12 @@
 import test_tabs { BrowserTab, css, open_tab, wait }
 import ./deeds { Deed, carry_out, key_on_ceiling }
-import ./geometry { Point }
-import ./page_helpers { high_stroke, open_for, picked_choirs, press_at, shows_line, verdict }
+import ./entrances { Tune }
+import ./geometry { Point, line_path }
+import ./page_helpers {
+  draw, has_style, high_stroke, open_for, picked_choirs, press_at, shows_line, verdict,
+}
+import ./round { Round }
+import ./scale { Scale }
 import ./songbook { Song }
 import ./words { delay_words, shift_words }
 
@@ -46,6 +51,116 @@ fn clash_marks(tab: BrowserTab) -> List<Int> {
     y = mark.y + mark.height / 2.0 - dome.y - dome.height / 2.0
     Point { x, y }.place() + 1
   })
+}
+
+test "picking a choir shows what it chose from, and marks its clashes" {
+  tab = open_tab("/")
+  tab.click("Choir IV")
+  expect tab.is_visible("Choir IV tried 91 ways in") and tab.count(css(".square")) == 91
+  expect verdict(tab) == "The best is 10 beats later, 1 step down: 2 clashes."
+  expect tab.texts(css(".square")).filter_map(text => text.to_int()).min() == 2
+  expect tab.attribute(css(".square.best"), "transform") == "translate(114 170)"
+  expect tab.texts(css(".taken")) == ["taken by choir II", "taken by choir III"]
+  expect tab.attribute(css(".taken.choir-1"), "y") == "76"
+  expect tab.texts(css(".axis[x='133']")) == ["↓1"] and tab.texts(css(".axis[y='178']")) == ["10"]
+  expect has_style(tab, ".square.best", "--harshness: 0%")
+  expect tab.count(css(".marked.choir-3")) == 1
+
+  tab.click("Choir VII")
+  expect tab.texts(css(".clash")) == ["1", "1", "3", "3"]
+  tab.click("Choir VII")
+  expect tab.count(css(".marked")) == 0 and tab.is_visible("Choir II tried 105 ways in")
+  tab.click("Open")
+  expect tab.is_visible("Choir II tried 75 ways in")
+}
+
+// A beat late, the copy's first note meets the lead's second, on the third and fourth ticks.
+test "pointing at a square shows where that entrance would clash" {
+  tab = open_tab("/")
+  tab.click("Clear")
+  draw(tab, [(0, 3), (1, 3), (2, 4), (3, 4)])
+  carry_out(tab, [mouse_over(1, 0)])
+  expect tab.attribute(css(".square.pointed"), "transform") == "translate(152 17)"
+  expect verdict(tab) == "1 beat later, as drawn: 2 clashes."
+  expect tab.texts(css(".clash")) == ["1", "1"]
+  expect tab.attribute(css(".clash:first-of-type"), "transform") == "translate(104 -194)"
+  tab.hover(css("h1"))
+  expect tab.count(css(".clash")) == 0
+}
+
+test "the ranking follows the choir that's about to enter" {
+  set_time_limit(120s)
+  tab = open_tab("/")
+  tab.click("Sing")
+  wait(4s)
+  expect tab.is_visible("Choir III tried 98 ways in")
+  wait(30s)
+  expect tab.is_visible("Choir VIII tried 63 ways in")
+}
+
+test "Tab reaches the map of entrances, and an arrow points at a square" {
+  tab = open_tab("/")
+  tab.press_in("Choir VIII", "tab")
+  tab.press("left")
+  expect verdict(tab) == "4 beats later, 2 steps up: 7 clashes."
+  expect tab.count(css(".clash")) == 7 and tab.texts(css(".square.pointed")) == ["7"]
+  tab.press("shift+tab")
+  expect tab.count(css(".clash, .square.pointed")) == 0
+}
+
+// This snakes along the columns from the top left corner, and presses on past every edge.
+test "the arrow keys visit every entrance on the map, and no other" {
+  set_time_limit(120s)
+  (scale, choir) = each((Scale.bright, 7), (Scale.open, 3))
+  tune = Tune { ..Song.evensong.tune(), scale }
+  tab = open_tab("/?line={tune.melody.spelling()}&mood={scale.name}")
+  tab.click("Choir {numeral(choir)}")
+  tab.press_in("Choir VIII", "tab")
+  for _ in 0..7 { tab.press("left") }
+  for _ in 0..15 { tab.press("up") }
+
+  var seen = Set<Text>()
+  for column in 0..7 {
+    for _ in choir..16 {
+      seen.add(verdict(tab))
+      tab.press(if column % 2 == 0 { "down" } else { "up" })
+    }
+
+    tab.press("right")
+  }
+
+  expect seen == Set.of(Round(tune).ranking(choir).map(trial => "{trial_words(trial)}."))
+}
+
+test "Home and End go to the top and the bottom of the best square's column" {
+  tab = open_tab("/")
+  tab.press_in(css(map), "home")
+  expect verdict(tab) == "1 beat later, 3 steps up: 9 clashes."
+  tab.press("end")
+  expect verdict(tab) == "15 beats later, 3 steps up: 9 clashes."
+}
+
+test "choir I stands out when it's picked, and the map behaves as if none were" {
+  set_time_limit(120s)
+  tab = open_tab("/")
+  tab.click("Choir IV")
+  tab.click("Choir I")
+  expect picked_choirs(tab) == ["I"] and tab.count(css(".copies.behind")) == 1
+  expect tab.attribute(css(".marked.choir-0 > path"), "d")
+    == line_path(Song.evensong.tune().melody, 0.0)
+  expect tab.count(css(".marked")) == 1 and tab.count(css(".clash")) == 0
+  expect tab.is_visible("Choir II tried 105 ways in")
+
+  tab.press_in("Choir VIII", "tab")
+  tab.press("left")
+  expect verdict(tab) == "4 beats later, 2 steps up: 7 clashes."
+  expect tab.count(css(".marked.choir-1 .clash")) == 7
+
+  tab.click("Sing")
+  wait(31s)
+  expect tab.is_visible("Choir VIII tried 63 ways in")
+  tab.click("Choir I")
+  expect picked_choirs(tab) == [] and tab.count(css(".marked, .behind")) == 0
 }
 
 test "a tapped square stays shown through a swipe, until another is tapped or it's tapped again" {
@@ -174,12 +289,4 @@ test "a tap shows just its own square, and changes neither the line, the pick no
     expect picked_choirs(tab) == ["IV"] and shows_line(tab, Song.evensong.spelling)
     expect tab.is_visible("Press Sing, or draw over the gold line") and tab.is_disabled("Undo")
   }
-}
-
-test "Home and End go to the top and the bottom of the best square's column" {
-  tab = open_tab("/")
-  tab.press_in(css(map), "home")
-  expect verdict(tab) == "1 beat later, 3 steps up: 9 clashes."
-  tab.press("end")
-  expect verdict(tab) == "15 beats later, 3 steps up: 9 clashes."
 }
