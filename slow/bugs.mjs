@@ -269,8 +269,8 @@ export const bugs = [
     to: "    cancel_stroke()\n    undo_change()\n  } else {" },
   { title: "Keep stays in hand on a blank ceiling",
     file: "easel.stet", caughtBy: ["prove", "studio.tests"],
-    from: "is_silent() { @tool = :pen }",
-    to: "is_silent() and @tool == :eraser { @tool = :pen }" },
+    from: "is_blank() { @tool = :pen }",
+    to: "is_blank() and @tool == :eraser { @tool = :pen }" },
   { title: "a toast swallows Escape during a stroke",
     file: "dome.stet", caughtBy: ["dome.tests"],
     from: "capture: true",

@@ -7,7 +7,7 @@ import ./words { numeral }
 
 fn headline() -> Text {
   if studio.stroke is not none { return "Let go, and the choirs will learn it" }
-  if studio.tune.melody.is_silent() { return "The ceiling is blank" }
+  if studio.is_blank { return "The ceiling is blank" }
   performance = conductor.performance else return "Press Sing, or draw over the gold line"
   if not conductor.is_singing { return "Paused" }
   "{performance.choirs_singing * voices_per_choir} voices are singing"

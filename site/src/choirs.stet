@@ -25,7 +25,7 @@ pub view Choirs() {
   <section class="choirs" aria-label="The choirs">
     <div class="part">
       <h2>"The entrances"</h2>
-      if studio.tune.melody.is_silent() {
+      if studio.is_blank {
         <p class="muted">"Draw a line, and each choir will look for its way in."</p>
       } else {
         <p class="muted">
@@ -34,7 +34,7 @@ pub view Choirs() {
         <ChoirTable/>
       }
     </div>
-    if not studio.tune.melody.is_silent() { <div class="part"><Ranking/></div> }
+    if not studio.is_blank { <div class="part"><Ranking/></div> }
   </section>
 }
 

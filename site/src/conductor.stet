@@ -33,7 +33,7 @@ pub fn set_tempo(chosen: Tempo) { @tempo = chosen }
 pub fn set_choirs(count: ChoirCount) { @choirs_wanted = count }
 
 pub fn sing() {
-  if @is_singing or studio.tune.melody.is_silent() { return }
+  if @is_singing or studio.is_blank { return }
 
   if edit @playhead is some(paused) { paused.resume(@plan) } else { @playhead = Playhead(@plan) }
 
@@ -76,8 +76,8 @@ pub fn start_over() {
   sing()
 }
 
-task stop_when_cleared {
-  run while studio.tune.melody.is_silent()
+task stop_when_blank {
+  run while studio.is_blank
 
   stop()
 }

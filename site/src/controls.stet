@@ -33,8 +33,6 @@ fn borrow(tune: Tune) {
 }
 
 view Tools() {
-  live is_blank = studio.tune.melody.is_silent()
-
   <fieldset>
     <legend>"Your line"</legend>
     <div class="segmented">
@@ -43,14 +41,14 @@ view Tools() {
       </button>
       <button
         aria-pressed={studio.tool == :eraser}
-        disabled={@is_blank}
+        disabled={studio.is_blank}
         on.click={studio.choose_tool(:eraser)}
       >
         <Icon name={icons.eraser}/>"Erase"
       </button>
       <button
         aria-pressed={studio.tool == :keep}
-        disabled={@is_blank}
+        disabled={studio.is_blank}
         on.click={studio.choose_tool(:keep)}
       >
         <Icon name={icons.heart}/>"Keep"
@@ -58,7 +56,7 @@ view Tools() {
     </div>
     <button disabled={not studio.can_undo} on.click={studio.undo_change()}>"Undo"</button>
     <button disabled={not studio.can_redo} on.click={studio.redo_change()}>"Redo"</button>
-    <button disabled={@is_blank} on.click={studio.set_melody(Melody {})}>"Clear"</button>
+    <button disabled={studio.is_blank} on.click={studio.set_melody(Melody {})}>"Clear"</button>
     <Sweetener/>
   </fieldset>
 }
@@ -141,7 +139,7 @@ view Sharing() {
   <fieldset>
     <legend>"Share it"</legend>
     <button on.click={link.copy_link()}><Icon name={icons.link}/>"Copy link"</button>
-    <button disabled={save_audio.running or studio.tune.melody.is_silent()} on.click={save_audio()}>
+    <button disabled={save_audio.running or studio.is_blank} on.click={save_audio()}>
       <Icon name={icons.download}/>
       if save_audio.running { "Recording…" } else { "Save audio" }
     </button>

@@ -32,7 +32,7 @@ pub view Dome() {
     if conductor.playhead is some(playhead) {
       <Beam playhead={playhead} moving_since={conductor.moving_since}/>
     }
-    <button class="oculus" disabled={studio.tune.melody.is_silent()} on.click={conductor.toggle()}>
+    <button class="oculus" disabled={studio.is_blank} on.click={conductor.toggle()}>
       if conductor.is_singing {
         <Icon name={icons.pause}/> "Pause"
       } else {
@@ -89,7 +89,7 @@ view Ceiling() {
         studio.stroke is not none or spotlight.picked is not none or spotlight.marked is not none
       }
     >
-      if not studio.tune.melody.is_silent() {
+      if not studio.is_blank {
         for choir in reverse 1..choir_count {
           <Line melody={studio.tune.melody} choir={choir} entrance={studio.round.entrances[choir]}/>
         }

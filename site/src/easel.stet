@@ -10,14 +10,14 @@ pub fn Easel.new(sketch: Sketch) -> Easel { Easel { sketch, tool: :pen } }
 
 pub fn Easel.choose(edit self, tool: Tool) {
   claim @sketch == old @sketch
-  claim if not @sketch.tune.melody.is_silent() { @tool == tool }
+  claim if not @sketch.tune.melody.is_blank() { @tool == tool }
 
-  if not @sketch.tune.melody.is_silent() { @tool = tool }
+  if not @sketch.tune.melody.is_blank() { @tool = tool }
 }
 
 pub fn Easel.revise(edit self, make_change: fn(edit Sketch)) {
-  claim if not @sketch.tune.melody.is_silent() { @tool == old @tool }
+  claim if not @sketch.tune.melody.is_blank() { @tool == old @tool }
 
   make_change(edit @sketch)
-  if @sketch.tune.melody.is_silent() { @tool = :pen }
+  if @sketch.tune.melody.is_blank() { @tool = :pen }
 }

@@ -22,7 +22,7 @@ pub data Note { start: Place, ticks: Int, step: Step }
 // Where a tick falls, however many laps forward or back it is.
 pub fn place_of(tick: Int) -> Place { tick.floor_mod(ticks_per_lap) }
 
-pub fn Melody.is_silent(self) -> Bool { @steps.all(step => step is none) }
+pub fn Melody.is_blank(self) -> Bool { @steps.all(step => step is none) }
 
 // A note that reaches the top of the dome ends there, since that's where the line begins again.
 pub fn Melody.starts_note(self, place: Place) -> Bool {

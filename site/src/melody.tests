@@ -17,7 +17,7 @@ test "the notes cover just what was drawn" (melody: Melody) {
   }
 
   expect rebuilt == melody
-  expect melody.is_silent() == melody.notes().is_empty()
+  expect melody.is_blank() == melody.notes().is_empty()
 }
 
 test "a line reads back from its spelling" (melody: Melody) {

@@ -1,7 +1,7 @@
 import ./entrances { Entrance }
 import ./round { Round }
 
-expect Song.all.all(song => not song.tune().melody.is_silent())
+expect Song.all.all(song => not song.tune().melody.is_blank())
 expect improvise(1) != improvise(2)
 
 test "an improvised line breathes twice, and ends at home" (seed: Int) {

@@ -59,8 +59,8 @@ task forget_tap_when_map_turns {
   forget_tap()
 }
 
-task forget_when_cleared {
-  run while studio.tune.melody.is_silent()
+task forget_when_blank {
+  run while studio.is_blank
 
   (@picked, @pointed) = (none, none)
 }

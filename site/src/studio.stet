@@ -13,6 +13,7 @@ import ./stroke { Stroke, Tool }
 var easel = Easel(Sketch(Song.evensong.tune()))
 pub live sketch = @easel.sketch
 pub live tune = @sketch.tune
+pub live is_blank = @tune.melody.is_blank()
 pub live round = Round(@tune)
 
 pub live tool = @easel.tool
