@@ -269,8 +269,8 @@ export const bugs = [
     to: "    cancel_stroke()\n    undo_change()\n  } else {" },
   { title: "Keep stays in hand on a blank ceiling",
     file: "easel.stet", caughtBy: ["prove", "studio.tests"],
-    from: "is_blank() { @tool = :pen }",
-    to: "is_blank() and @tool == :eraser { @tool = :pen }" },
+    from: "is_blank() { @tool = :draw }",
+    to: "is_blank() and @tool == :eraser { @tool = :draw }" },
   { title: "a toast swallows Escape during a stroke",
     file: "dome.stet", caughtBy: ["dome.tests"],
     from: "capture: true",
@@ -293,7 +293,7 @@ export const bugs = [
     file: "dome.css", caughtBy: ["app.tests"],
     from: "  overflow: clip;\n",
     to: "" },
-  { title: "the beam gets in the way of the pen",
+  { title: "the beam gets in the way of drawing",
     file: "beam.css", caughtBy: ["conductor.tests"],
     from: "pointer-events: none; ",
     to: "" },

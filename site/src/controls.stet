@@ -36,7 +36,7 @@ view Tools() {
   <fieldset>
     <legend>"Your line"</legend>
     <div class="segmented">
-      <button aria-pressed={studio.tool == :pen} on.click={studio.choose_tool(:pen)}>
+      <button aria-pressed={studio.tool == :draw} on.click={studio.choose_tool(:draw)}>
         <Icon name={icons.feather}/>"Draw"
       </button>
       <button

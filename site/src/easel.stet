@@ -4,9 +4,9 @@ import ./stroke { Tool }
 
 pub type Easel { pub readonly sketch: Sketch, pub readonly tool: Tool }
   // The other tools would be no use on a blank ceiling.
-  claim if every step in @sketch.tune.melody.steps { step is none } { @tool == :pen }
+  claim if every step in @sketch.tune.melody.steps { step is none } { @tool == :draw }
 
-pub fn Easel.new(sketch: Sketch) -> Easel { Easel { sketch, tool: :pen } }
+pub fn Easel.new(sketch: Sketch) -> Easel { Easel { sketch, tool: :draw } }
 
 pub fn Easel.choose(edit self, tool: Tool) {
   claim @sketch == old @sketch
@@ -19,5 +19,5 @@ pub fn Easel.revise(edit self, make_change: fn(edit Sketch)) {
   claim if not @sketch.tune.melody.is_blank() { @tool == old @tool }
 
   make_change(edit @sketch)
-  if @sketch.tune.melody.is_blank() { @tool = :pen }
+  if @sketch.tune.melody.is_blank() { @tool = :draw }
 }

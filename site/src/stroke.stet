@@ -2,7 +2,7 @@
 import ./geometry { Point, least_radius, oculus_radius }
 import ./melody { Melody, Place, Step, place_of, ticks_per_lap, top_step }
 
-pub type Tool = pen | eraser | keep
+pub type Tool = draw | eraser | keep
 
 // Keep acts at a tap, and makes no stroke.
 pub type Brush = Tool where it != :keep
@@ -34,7 +34,7 @@ pub fn Stroke.move_to(edit self, point: Point) {
   @ink.push(point)
   if @ink.size > ink_length { _ = @ink.remove(0) }
 
-  // Near the middle, a tiny movement would sweep over half the lap, so the pen lifts there.
+  // Near the middle, a tiny movement would sweep over half the lap, so a stroke breaks there.
   if least_radius(previous, point) < oculus_radius { @last = none }
   if point.radius() < oculus_radius { return }
 
@@ -63,5 +63,5 @@ fn Stroke.sweep(edit self, from: Touch, to: Touch) {
 }
 
 fn Stroke.mark(edit self, place: Place, step: Step) {
-  @melody.steps[place] = if @tool == :pen { step } else { none }
+  @melody.steps[place] = if @tool == :draw { step } else { none }
 }

@@ -2,7 +2,7 @@ import ./geometry { point_at, radius_of }
 import ./helpers { tune_of }
 
 // Each point is a number of ticks from the top, and a height in steps.
-fn drawn(points: [(F64, F64)], over: Str = "", tool: Tool = :pen) -> Text {
+fn drawn(points: [(F64, F64)], over: Str = "", tool: Tool = :draw) -> Text {
   path = points.map(((ticks, height)) => point_at(ticks, radius_of(height)))
   var stroke = Stroke(tune_of(over).melody, tool, path[0])
   for point in path[1..] { stroke.move_to(point) }
@@ -33,15 +33,15 @@ test "beyond the rings, a stroke keeps to the nearest one" {
   expect drawn([(0.5, -3.0), (1.5, 40.0)]) == "08------------------------------"
 }
 
-test "the pen lifts as it crosses the middle" {
+test "a stroke breaks as it crosses the middle" {
   expect drawn([(0.5, 0.0), (8.5, -10.0), (16.5, 1.0)]) == "0---------------1---------------"
 }
 
-test "the pen lifts even if the hand is too quick to be seen in the middle" {
+test "a stroke breaks even if the hand is too quick to be seen in the middle" {
   expect drawn([(0.5, 0.0), (15.5, 1.0)]) == "0--------------1----------------"
 }
 
-test "the pen stays down if the hand just misses the middle" {
+test "a stroke goes on if the hand just misses the middle" {
   expect drawn([(0.5, 0.0), (10.5, 0.0)]) == "00000000000---------------------"
   expect drawn([(0.5, 0.0), (2.5, 40.0)]) == "048-----------------------------"
   expect drawn([(2.5, 40.0), (0.5, 0.0)]) == "048-----------------------------"
@@ -51,7 +51,7 @@ type Coordinate = Int where -400 <= it <= 400
 
 // The places that a straight stroke marks, if the browser reports it in this many moves.
 fn places_marked(from: Point, to: Point, moves: Int) -> List<Int> {
-  var stroke = Stroke(Melody {}, :pen, from)
+  var stroke = Stroke(Melody {}, :draw, from)
   for move in 1..moves {
     part = F64(move) / F64(moves)
     stroke.move_to(Point { x: from.x + part * (to.x - from.x), y: from.y + part * (to.y - from.y) })
