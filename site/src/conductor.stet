@@ -1,8 +1,7 @@
 // Tells the speaker what to sing, and keeps the picture in time with the sound.
 import ./melody { ticks_per_beat }
-import ./performance { ChoirCount }
 import ./playhead { Plan, Playhead, Tempo }
-import ./round { Choir, choir_count }
+import ./round { Choir, ChoirCount, choir_count }
 import ./speaker
 import ./spotlight
 import ./studio

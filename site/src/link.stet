@@ -5,9 +5,8 @@ import widgets/toasts
 import ./conductor
 import ./entrances { Tune }
 import ./melody { Melody }
-import ./performance { ChoirCount }
 import ./playhead { Tempo }
-import ./round { choir_count }
+import ./round { ChoirCount, choir_count }
 import ./scale { Scale }
 import ./sketch { Sketch }
 import ./studio

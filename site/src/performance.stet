@@ -1,10 +1,8 @@
 // A round that's being sung, one tick at a time.
 import ./entrances { Entrance }
 import ./melody { Place, beats_per_lap, place_of, ticks_per_beat, ticks_per_lap }
-import ./round { Round, choir_count }
+import ./round { ChoirCount, Round }
 import ./voices { Chord, choir_of, silence, tone_at, voice_count }
-
-pub type ChoirCount = Int where 1 <= it <= choir_count
 
 pub type Performance {
   pub readonly round: Round,

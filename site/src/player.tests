@@ -1,9 +1,8 @@
 import codec
 import sha256
 import ./helpers { tune_of }
-import ./performance { ChoirCount }
 import ./playhead { Plan, Tempo }
-import ./round { Choir, Round }
+import ./round { Choir, ChoirCount, Round }
 import ./songbook { Song }
 import ./sound_helpers { both_ears, has_pitch, listen, loudness, power, strength_of_pitch }
 import ./synth { without_echo }

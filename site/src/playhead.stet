@@ -1,7 +1,7 @@
 // Keeps a performance in time, by counting samples of its sound.
 import ./melody { ticks_per_beat }
-import ./performance { ChoirCount, Performance }
-import ./round { Choir, Round }
+import ./performance { Performance }
+import ./round { Choir, ChoirCount, Round }
 import ./vowels { sample_rate }
 
 pub const slowest = 40

@@ -1,8 +1,8 @@
 // A whole performance, as a WAV file.
 import ./hall { decay_seconds }
 import ./melody { ticks_per_beat, ticks_per_lap }
-import ./performance { ChoirCount, Performance }
-import ./round { Round }
+import ./performance { Performance }
+import ./round { ChoirCount, Round }
 import ./synth { Cue, Synth }
 import ./voices { Chord, choir_of, silence, tone_at, voice_count }
 import ./vowels { sample_rate, samples_in }

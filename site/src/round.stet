@@ -1,9 +1,10 @@
 // A tune, arranged for all the choirs.
 import ./entrances { Delay, Entrance, Trial, Tune }
-import ./performance { ChoirCount }
 import ./theory { is_available, lap_clashes }
 
 pub const choir_count = 8
+
+pub type ChoirCount = Int where 1 <= it <= choir_count
 
 // The choirs are numbered from 0, in the order that they join.
 pub type Choir = Int where 0 <= it < choir_count

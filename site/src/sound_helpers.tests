@@ -5,8 +5,13 @@ import ./vowels { sample_rate, samples_in }
 
 pub trait Source { play_into(edit self, edit block: [F32]) }
 
-pub Player is Source { fn play_into(edit self, edit block: [F32]) { @fill(edit block) } }
-pub Synth is Source { fn play_into(edit self, edit block: [F32]) { @fill(edit block) } }
+pub Player is Source {
+  fn play_into(edit self, edit block: [F32]) { @fill(edit block) }
+}
+
+pub Synth is Source {
+  fn play_into(edit self, edit block: [F32]) { @fill(edit block) }
+}
 
 // Plays on, and returns the left and right samples by turns.
 pub fn listen<T: Source>(edit source: T, seconds: F64) -> List<F64> {

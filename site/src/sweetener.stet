@@ -4,7 +4,7 @@ import worker
 import widgets/toasts
 import ./conductor
 import ./melody { Melody }
-import ./performance { ChoirCount }
+import ./round { ChoirCount }
 import ./sketch { Sketch }
 import ./studio
 import ./sweetening { sweeten }

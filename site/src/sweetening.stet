@@ -1,8 +1,7 @@
 // Mends a line that clashes, by moving its notes a step at most.
 import ./entrances { Tune }
 import ./melody { Melody, Place, Step, ticks_per_lap }
-import ./performance { ChoirCount }
-import ./round { Round }
+import ./round { ChoirCount, Round }
 import ./sketch { Sketch }
 import ./theory { carries_on, is_slope, is_still_my_line, rise, stays_close, still_slopes }
 

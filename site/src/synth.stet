@@ -2,8 +2,8 @@
 import math { tau, pi }
 import random
 import ./hall { Hall }
-import ./performance { ChoirCount, Performance }
-import ./round { Choir, choir_count }
+import ./performance { Performance }
+import ./round { Choir, ChoirCount, choir_count }
 import ./singer { Singer }
 import ./voices { Chord, Voice, choir_of, part_of, silence, voice_count }
 import ./volume { Fader, Limiter, Stereo, ceiling, emphasis, voice_power }

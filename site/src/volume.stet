@@ -1,7 +1,6 @@
 // Keeps the choir from overloading. The voices share a fixed amount of power, and a limiter catches
 // the rare moment when many of their waves happen to peak together.
-import ./performance { ChoirCount }
-import ./round { Choir }
+import ./round { Choir, ChoirCount }
 import ./voices { voices_per_choir }
 import ./vowels { sample_rate }
 
