@@ -255,12 +255,12 @@ export const bugs = [
     to: "@picked = @plan.picked" },
   { title: "a pick never reaches the player",
     file: "conductor.stet", caughtBy: ["prove", "pick.mjs"],
-    from: "picked: spotlight.picked",
-    to: "picked: spotlight.picked.map(_ => 7)" },
+    from: "picked: pick.picked",
+    to: "picked: pick.picked.map(_ => 7)" },
   { title: "a pick of choir I takes over the map",
     file: "spotlight.stet", caughtBy: ["ranking.tests"],
     from: "Choir = @chooser else",
-    to: "Choir = @picked else" },
+    to: "Choir = pick.picked else" },
 
   // In presses, taps and keys.
   { title: "an undo during a stroke takes the one before it too",

@@ -2,9 +2,9 @@
 import fields
 import extra/data_table
 import ./conductor
+import ./pick
 import ./ranking { Ranking }
 import ./round { Choir, Round, choir_count }
-import ./spotlight
 import ./studio
 import ./words { delay_words, numeral, shift_words }
 
@@ -60,8 +60,8 @@ view Badge(choir: Choir) {
     <button
       class="numeral"
       aria-label="Choir {numeral(choir)}"
-      aria-pressed={spotlight.picked == choir}
-      on.click={spotlight.toggle(choir)}
+      aria-pressed={pick.picked == choir}
+      on.click={pick.toggle(choir)}
     >
       {numeral(choir)}
     </button>

@@ -1,9 +1,9 @@
 // Tells the speaker what to sing, and keeps the picture in time with the sound.
 import ./melody { ticks_per_beat }
+import ./pick
 import ./playhead { Plan, Playhead, Tempo }
 import ./round { Choir, ChoirCount, choir_count }
 import ./speaker
-import ./spotlight
 import ./studio
 import ./vowels { samples_in }
 
@@ -16,7 +16,7 @@ live plan = Plan {
   round: studio.round,
   choirs: @choirs_wanted,
   tempo: @tempo,
-  picked: spotlight.picked,
+  picked: pick.picked,
 }
 
 // There's a performance from the first note on, and it's kept through a pause.
@@ -92,7 +92,7 @@ action keep_time() {
   // The player is always given the latest line, number of choirs, tempo and pick.
   claim before speaker.tell(order) { order is :sing(given) and given.plan == @plan }
   claim before speaker.tell(order) {
-    order is :sing(given) and given.plan.picked == spotlight.picked
+    order is :sing(given) and given.plan.picked == pick.picked
   }
 
   // It's first told to sing from the start of the beat where the round stopped.

@@ -9,6 +9,7 @@ import ./gallery { Gallery }
 import ./geometry { Point, dome_radius, notes_path, sky_radius }
 import ./keyboard { Cursor, CursorReading }
 import ./lines { KeptMarks, Line, MarkedLine }
+import ./pick
 import ./spotlight
 import ./round { choir_count, lead }
 import ./studio
@@ -86,7 +87,7 @@ view Ceiling() {
     <g
       class="copies"
       class.behind={
-        studio.stroke is not none or spotlight.picked is not none or spotlight.marked is not none
+        studio.stroke is not none or pick.picked is not none or spotlight.marked is not none
       }
     >
       if not studio.is_blank {
@@ -96,7 +97,7 @@ view Ceiling() {
       }
     </g>
     // This goes under the gold line, so that it doesn't hide the hearts.
-    if spotlight.picked == 0 and studio.stroke is none {
+    if pick.picked == 0 and studio.stroke is none {
       <MarkedLine round={studio.round} choir={0} entrance={lead}/>
     }
     if sweetener.fall is some(fall) { <path class="vacated" d={notes_path(fall.vacated, 0.0)}/> }

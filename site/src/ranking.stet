@@ -6,6 +6,7 @@ import ./easel { Easel }
 import ./entrances { Trial, allows_shift, widest_shift }
 import ./geometry { Point }
 import ./melody { beats_per_lap }
+import ./pick
 import ./speaker
 import ./spotlight
 import ./studio
@@ -38,7 +39,7 @@ fn press(event: KeyEvent) {
 pub view Ranking() {
   // Showing a square never changes the line, the pick or the sound.
   claim never uses Easel.revise
-  claim never uses spotlight.toggle
+  claim never uses pick.toggle
   claim never uses speaker.tell
 
   var has_focus = false

@@ -1,19 +1,18 @@
-// Which choir is picked, and whose choice of entrance the page is explaining.
+// Whose choice of entrance the page is explaining.
 import ./conductor
 import ./entrances { Entrance }
+import ./pick
 import ./round { Choir }
 import ./studio
 
-// The choir that the listener has picked out, and the square of its ranking that they're pointing
-// at.
-pub var picked: Choir? = none
+// The square of the ranking that the listener is pointing at.
 var pointed: Entrance? = none
 
 // A finger can't hover, so a square that it has tapped stays shown after it lifts.
 pub var is_tapped = false
 
 // The first choir had no entrance to choose, so there's nothing to explain when it's picked.
-live chooser: Choir? = if @picked == 0 { none } else { @picked }
+live chooser: Choir? = if pick.picked == 0 { none } else { pick.picked }
 
 // Until one is picked, it's the choir that's about to enter, or else the last that did.
 pub live choir: Choir = @chooser else upcoming_choir()
@@ -29,10 +28,6 @@ pub live marked: Entrance? = if @pointed_trial is some(trial) {
 
 fn upcoming_choir() -> Choir {
   max(1, min(conductor.performance?.choirs_singing else 1, conductor.choirs_wanted - 1))
-}
-
-pub fn toggle(chosen: Choir) {
-  @picked = if @picked == chosen { none } else { chosen }
 }
 
 // The mouse and the keys take over from a tap only by pointing at another square.
@@ -62,5 +57,5 @@ task forget_tap_when_map_turns {
 task forget_when_blank {
   run while studio.is_blank
 
-  (@picked, @pointed) = (none, none)
+  @pointed = none
 }
