@@ -280,7 +280,7 @@ export const bugs = [
     from: "restart on @choir, studio.tune",
     to: "restart on @choir, studio.tune.melody" },
   { title: "a drag puts a tapped square away",
-    file: "ranking.stet", caughtBy: ["ranking.tests"],
+    file: "spotlight.stet", caughtBy: ["ranking.tests"],
     from: "tap_reach = 15.0",
     to: "tap_reach = 1500.0" },
 

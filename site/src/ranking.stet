@@ -1,10 +1,8 @@
 // A map of every entrance that one choir tried, with a row for each delay and a column for each
-// shift.
-import browser
+// shift. spotlight.stet decides which square is shown.
 import widgets/list_keys
 import ./easel { Easel }
 import ./entrances { Trial, allows_shift, widest_shift }
-import ./geometry { Point }
 import ./melody { beats_per_lap }
 import ./pick
 import ./speaker
@@ -27,13 +25,14 @@ fn press(event: KeyEvent) {
   move = list_keys.move_for(event.key, axis) else return
   event.prevent_default()
 
-  from = (spotlight.pointed_trial else spotlight.ranking[0]).entrance
+  from = (spotlight.shown_trial else spotlight.ranking[0]).entrance
   in_line = spotlight.ranking
     .map(trial => trial.entrance)
     .filter(it => if axis == :row { it.delay == from.delay } else { it.shift == from.shift })
     .sorted_by(it => (it.delay, it.shift))
   reached = list_keys.item_after(move, in_line.find(from), in_line.size, :stop, _ => true)
-  spotlight.point_at(reached.map(index => in_line[index]))
+    else panic("a square is in its own row and column")
+  spotlight.notice(:key_reaches(in_line[reached]))
 }
 
 pub view Ranking() {
@@ -49,7 +48,7 @@ pub view Ranking() {
 
   <h2>"{@name} tried {spotlight.ranking.size} ways in"</h2>
   <p class="verdict" aria-live={if @has_focus { "polite" } else { "off" }}>
-    if spotlight.pointed_trial is some(trial) {
+    if spotlight.shown_trial is some(trial) {
       "{trial_words(trial)}."
     } else {
       "The best is {trial_words(@best)}."
@@ -61,12 +60,12 @@ pub view Ranking() {
     role="application"
     tabindex="0"
     aria-label="{@name}'s entrances have from {@best.clashes} to {@worst.clashes} clashes"
-    on.pointerleave={if not event.touch { spotlight.point_at(none) }}
+    on.pointerleave={if not event.touch { spotlight.notice(:mouse_or_focus_leaves) }}
     on.keydown={press(event)}
     on.focus={@has_focus = true}
     on.blur={
       @has_focus = false
-      spotlight.point_at(none)
+      spotlight.notice(:mouse_or_focus_leaves)
     }
   >
     <Axes/>
@@ -108,50 +107,17 @@ view Axes() {
 
 // `harshness` runs from 0 for the best entrance to 100 for the worst.
 view Square(trial: Trial, is_best: Bool, harshness: Int) {
-  // A swipe can bring this under a mouse that's at rest, so after a tap the mouse has to move.
-  fn point(event: PointerEvent) {
-    if not event.touch { spotlight.point_at(trial.entrance) }
-  }
-
   <g
     class="square"
     class.best={is_best}
-    class.pointed={spotlight.pointed_trial == trial}
+    class.pointed={spotlight.shown_trial == trial}
     transform="translate({left_of(trial.entrance.shift)} {top_of(trial.entrance.delay)})"
     style.--harshness="{harshness}%"
-    on.pointerenter={if not spotlight.is_tapped { point(event) }}
-    on.pointermove={if spotlight.is_tapped { point(event) }}
-    on.pointerup={if event.touch { spotlight.tap(trial.entrance) }}
+    on.pointerenter={if not event.touch { spotlight.notice(:mouse_enters(trial.entrance)) }}
+    on.pointermove={if not event.touch { spotlight.notice(:mouse_moves(trial.entrance)) }}
+    on.pointerup={if event.touch { spotlight.notice(:tap(trial.entrance)) }}
   >
     <rect width={square_width} height={square_height} rx="3"/>
     <text x={square_width / 2} y={square_height / 2}>"{trial.clashes}"</text>
   </g>
-}
-
-// A finger that lifts within this many pixels of where it came down has tapped.
-const tap_reach = 15.0
-
-// Where the latest press began, if it was a finger's and wasn't on a square.
-var touched: Point? = none
-
-fn note_press(event: browser.PointerEvent) {
-  is_on_square = event.target?.as<Element>()?.closest(".square") is not none
-  is_elsewhere = event.pointer_type == "touch" and not is_on_square
-  @touched = if is_elsewhere { Point { x: event.client_x, y: event.client_y } } else { none }
-}
-
-fn note_release(event: browser.PointerEvent) {
-  start = @touched.take() else return
-  distance = (event.client_x - start.x).hypot(event.client_y - start.y)
-  if distance < tap_reach { spotlight.forget_tap() }
-}
-
-// A tap may be beside the page, or on a disabled button, which gets no click. The browser cancels a
-// swipe that scrolls the page, so that has no release.
-task forget_tap_at_tap_elsewhere {
-  run while spotlight.is_tapped
-
-  window.on_pointerdown(event => note_press(event), capture: true)
-  window.on_pointerup(event => note_release(event), capture: true)
-  await until false
 }
