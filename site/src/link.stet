@@ -11,34 +11,60 @@ import ./scale { Scale }
 import ./sketch { Sketch }
 import ./studio
 
-const draft_key = "draft"
-var draft_at_load = Storage.get(:tab, draft_key)
+// What a link carries, by the names that the address uses. A draft has no names and goes by this
+// order, so a new setting comes last. It also needs a row in `spelling_of`, and a line in `open`.
+type Setting = line | mood | tempo | choirs | kept
 
-// All that a link carries.
-live contents = (
-  studio.tune.melody.spelling(),
-  studio.tune.scale.name,
-  conductor.tempo,
-  conductor.choirs_wanted,
-  studio.sketch.kept_spelling(),
-)
+// An old link or a damaged one may lack any setting, or misspell it.
+type Link { spellings: Map<Setting, Text> }
 
-task follow_tune {
-  if router.query("line") is some(line) {
-    open(
-      line,
-      router.query("mood"),
-      router.query("tempo"),
-      router.query("choirs"),
-      router.query("kept"),
-    )
+fn Link.new(spell: fn(Setting) -> Text?) -> Link {
+  var spellings = Map<Setting, Text>()
+  for setting in Setting.all {
+    if spell(setting) is some(spelling) { spellings[setting] = spelling }
   }
 
-  var written = @contents
+  Link { spellings }
+}
+
+fn Link.get(self, setting: Setting) -> Str { @spellings.get(setting) else "" }
+
+fn spelling_of(setting: Setting) -> Text {
+  match setting {
+    :line => studio.tune.melody.spelling()
+    :mood => studio.tune.scale.name
+    :tempo => "{conductor.tempo}"
+    :choirs => "{conductor.choirs_wanted}"
+    :kept => studio.sketch.kept_spelling()
+  }
+}
+
+fn open(link: Link) {
+  melody = Melody.parse(link.get(:line)) else {
+    toasts.show("The line in that link is damaged, so here's another.", kind: :warning)
+    return
+  }
+
+  tune = Tune { melody, scale: Scale.from_name(link.get(:mood)) else :bright }
+  studio.start_with(Sketch.parse(tune, link.get(:kept)) else Sketch(tune))
+  conductor.set_choirs(ChoirCount.of(link.get(:choirs).to_int() else choir_count) else choir_count)
+  if link.get(:tempo).to_int() is some(number) and Tempo.of(number) is some(chosen) {
+    conductor.set_tempo(chosen)
+  }
+}
+
+// The link to the page as it is now.
+live current = Link(setting => spelling_of(setting))
+
+task follow_tune {
+  address = Link(setting => router.query(setting.name))
+  if address.spellings.has(:line) { open(address) }
+
+  var written = @current
   open_draft()
   loop {
-    await until @contents != written
-    written = @contents
+    await until @current != written
+    written = @current
     write_address()
 
     // A browser limits how often the address may change, and a slider or a held key is faster.
@@ -47,39 +73,27 @@ task follow_tune {
 }
 
 fn write_address() {
-  (line, mood, tempo, choirs, kept) = @contents
-  router.replace("?line={line}&mood={mood}&tempo={tempo}&choirs={choirs}&kept={kept}")
+  query = @current.spellings.map((setting, spelling) => "{setting.name}={spelling}").join("&")
+  router.replace(safe_href("?{query}") else panic("a query is always a safe address"))
 }
+
+const draft_key = "draft"
+var draft_at_load = Storage.get(:tab, draft_key)
 
 // The address may be behind when a reload comes, so the tab also keeps what it ought to say.
 task keep_draft {
-  restart on router.url, @contents
+  restart on router.url, @current
 
-  (line, mood, tempo, choirs, kept) = @contents
-  _ = Storage.set(:tab, draft_key, "{router.url} {line} {mood} {tempo} {choirs} {kept}")
+  _ = Storage.set(:tab, draft_key, "{router.url} {@current.spellings.values().join(" ")}")
 }
 
 // A draft from an older version of the page ends at the tempo.
 fn open_draft() {
   draft = @draft_at_load else return
-  parts = draft.split(' ').list()
-  if parts is [address, line, mood, tempo, ..] and address == router.url {
-    open(line, mood, tempo, parts.get(4), parts.get(5))
-  }
-}
-
-fn open(spelling: Str, mood: Str?, tempo: Str?, choirs: Str?, kept: Str?) {
-  melody = Melody.parse(spelling) else {
-    toasts.show("The line in that link is damaged, so here's another.", kind: :warning)
-    return
-  }
-
-  tune = Tune { melody, scale: Scale.from_name(mood else "") else :bright }
-  studio.start_with(Sketch.parse(tune, kept else "") else Sketch(tune))
-  conductor.set_choirs(ChoirCount.of(choirs?.to_int() else choir_count) else choir_count)
-  if tempo?.to_int() is some(number) and Tempo.of(number) is some(chosen) {
-    conductor.set_tempo(chosen)
-  }
+  (address, some(rest)) = draft.cut(' ') else return
+  words = rest.split(' ').list()
+  link = Link(setting => words.get(Int(setting)))
+  if address == router.url and link.spellings.has(:tempo) { open(link) }
 }
 
 pub action copy_link() {

@@ -69,6 +69,16 @@ test "a link opens with eight choirs, or with nothing kept, if that part is miss
   expect shows_line(tab, "0123") and tab.value("Tempo") == "60"
 }
 
+test "an address and a draft are spelled just so, and a draft with every setting opens" {
+  (line, kept) = ("0123".pad_end(32, fill: '-'), "0110".pad_end(32, fill: '0'))
+  tab = open_tab("/")
+  tab.store(:tab, "draft", "/ {line} open 60 5 {kept}")
+  tab.reload()
+  address = "/?line={line}&mood=open&tempo=60&choirs=5&kept={kept}"
+  expect tab.address() == address
+  expect tab.stored(:tab, "draft") == "{address} {line} open 60 5 {kept}"
+}
+
 test "a draft that was saved before links had choirs and kept notes still opens" {
   tab = open_tab("/")
   tab.store(:tab, "draft", "/ 0123---------------------------- open 60")
