@@ -61,8 +61,7 @@ export const bugs = [
     from: "place == 0 or",
     to: "place >= 0 or" },
 
-  // In the page's wiring. The first build planted such bugs but didn't list them, so these are
-  // worked out from the checks that it added for them, in commit 9d0b90c.
+  // In the page's wiring.
   { title: "the map's shifts are labeled backward",
     file: "ranking.stet", caughtBy: ["ranking.tests"],
     from: "x={left_of(shift) +",

@@ -12,12 +12,7 @@ pub live tick_seconds = 60.0 / F64(@tempo * ticks_per_beat)
 
 pub var choirs_wanted: ChoirCount = choir_count
 
-live plan = Plan {
-  round: studio.round,
-  choirs: @choirs_wanted,
-  tempo: @tempo,
-  picked: pick.picked,
-}
+live plan = Plan { round: studio.round, choirs: @choirs_wanted, tempo: @tempo, picked: pick.picked }
 
 // There's a performance from the first note on, and it's kept through a pause.
 pub var playhead: Playhead? = none
@@ -91,9 +86,10 @@ action keep_time() {
 
   // The player is always given the latest line, number of choirs, tempo and pick.
   claim before speaker.tell(order) { order is :sing(given) and given.plan == @plan }
-  claim before speaker.tell(order) {
-    order is :sing(given) and given.plan.picked == pick.picked
-  }
+
+  // That takes `plan` on trust, and would hold if it had the wrong pick. This goes back to the pick
+  // itself.
+  claim before speaker.tell(order) { order is :sing(given) and given.plan.picked == pick.picked }
 
   // It's first told to sing from the start of the beat where the round stopped.
   claim before speaker.tell(order) {

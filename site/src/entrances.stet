@@ -142,6 +142,7 @@ fn Tune.look_up_clashes(self, entrance: Entrance, chart: Chart) -> Int {
 
   var total = 0
   for tick in 0..ticks_per_lap {
+    // Each count is a Size, which is at most 2^56, so a lap of them can't overflow.
     invariant 0 <= total <= tick * (1 << 56)
 
     if @step_at(entrance, tick) is some(step) { total += chart[tick][step + widest_shift] }

@@ -82,7 +82,8 @@ fn Player.next_frame(edit self) -> Stereo {
   sound
 }
 
-// Fills the block with left and right samples by turns.
+// Fills a block of the live sound, with left and right samples by turns. A tick may begin on any
+// sample of it, so this can't use `Synth.fill`, which holds one cue and is for the saved file.
 pub fn Player.fill(edit self, edit block: [F32]) {
   require block.size % 2 == 0
 

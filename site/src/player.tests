@@ -205,9 +205,9 @@ test "after a pause, the pick is the latest one, from the first note" {
   expect player.playhead?.picked == 2
 }
 
-// All forty have joined after 30 seconds. The digest was taken before a pick could be heard, so it
-// has to be taken again if the singers or the hall are meant to sound different.
-test "with no choir picked, the round sounds just as it always has" {
+// All forty have joined after 30 seconds. The digest has to be taken again if the singers or the
+// hall are meant to sound different.
+test "with no choir picked, Evensong has just the sound that's pinned here" {
   set_time_limit(120s)
   var player = start(opening_tune()), bytes = List<u8>()
   for sample in both_ears(listen(edit player, 34.0)) {

@@ -67,7 +67,8 @@ test "a note that has moved may move back" {
     == (125, 38, "22221110000222444335555441133555")
 }
 
-// This model follows the ticket's words. It has a height for each note, and lists the slopes first.
+// This model follows the rules of sweetening in README.md, and is kept apart from the code. It has
+// a height for each note, and lists the slopes first.
 data Span { first: Int, last: Int, height: Int }
 data Slope { first: Int, last: Int, sign: Int }
 

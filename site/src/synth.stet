@@ -1,4 +1,5 @@
-// Forty singers in a hall. This runs on the browser's audio thread.
+// Forty singers in a hall. The player runs one on the browser's audio thread, for the live sound,
+// and `record` runs another on a worker, for the saved file.
 import math { tau, pi }
 import random
 import ./hall { Hall }
@@ -33,7 +34,9 @@ pub fn Cue.for_chord(chord: Chord, choirs: ChoirCount) -> Cue {
 
 pub fn Cue.rest() -> Cue { Cue { chord: silence, choirs: 1 } }
 
-// Whoever makes a cue, its voices together never have more power than the whole choir.
+// Whoever makes a cue, its voices together never have more power than the whole choir. Here and
+// below, 0.029 is volume.stet's `full_power` with room for rounding. It's written out so that a
+// slip in that constant can't move it too.
 pub proof fn no_cue_is_too_loud(cue: Cue) {
   claim F64(cue.chord.count(tone => tone is not none)) * voice_power(cue.choirs) <= 0.029
 }
@@ -123,7 +126,8 @@ pub fn Synth.next_frame(edit self) -> Stereo {
   @limiter.limit(mixed)
 }
 
-// Fills the block with left and right samples by turns.
+// Fills a block of the saved file, with left and right samples by turns. One cue holds throughout.
+// The live sound comes from `Player.fill`.
 pub fn Synth.fill(edit self, edit block: [F32]) {
   require block.size % 2 == 0
 

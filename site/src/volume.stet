@@ -14,6 +14,8 @@ pub data Stereo { left: F64 = 0.0, right: F64 = 0.0 }
 // The first choir has half the power to itself, and each of the others adds a fourteenth. So the
 // round swells as they join, while each singer gets quieter.
 pub fn voice_power(choirs: ChoirCount) -> F64 {
+  // The voices' total is from half of `full_power` to all of it. These bounds are a little wider,
+  // for rounding, and are written out so that a slip in that constant can't move them too.
   claim 0.013 <= result * F64(choirs * voices_per_choir) <= 0.029
 
   full_power * F64(choirs + 6) / 14.0 / F64(choirs * voices_per_choir)
