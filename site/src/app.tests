@@ -1,4 +1,5 @@
 import test_tabs { css, open_tab, wait }
+import ./page_helpers { headline }
 
 with test_tabs
 
@@ -6,6 +7,24 @@ test "the page opens on a line, its seven copies and forty singers" {
   tab = open_tab("/")
   expect tab.count(css(".line")) == 8
   expect tab.count(css(".singer")) == 40
+}
+
+test "the first round in README.md goes as it says" {
+  set_time_limit(120s)
+  tab = open_tab("/?line=33445566777777--77665544333333--&mood=bright&tempo=60&choirs=4")
+  expect tab.texts(css("tbody tr"))[1] == "II 1 beat later 3 steps up 0"
+  expect tab.is_visible("12 clashes in total")
+  tab.click("Sing")
+  expect headline(tab) == "5 voices are singing"
+  wait(6750ms)
+  expect headline(tab) == "15 voices are singing"
+  wait(500ms)
+  expect headline(tab) == "20 voices are singing"
+  tab.click("Sweeten")
+  wait(100ms)
+  expect tab.is_visible("The total fell from 12 to 0.")
+  tab.click("Choir III")
+  expect tab.is_visible("Choir III tried 98 ways in")
 }
 
 // The beam is a square that turns, so its corners stick out furthest after two beats.
